@@ -1,0 +1,128 @@
+// Where the breath is, where it has been, and what it has opened. There are only two moves: a step
+// and a piercing.
+import ./maze { Maze, Spot }
+
+pub type Wander {
+  pub readonly maze: Maze,
+  pub readonly at: Size,
+  pub readonly visited: Set<Size>,
+  // Each dead end that has been pierced and the spot beyond it, oldest first.
+  pub readonly bores: Map<Size, Size>,
+  pub readonly open_chambers: Set<u8>,
+}
+  claim @visited.has(@at)
+  // The breath has never been in a sealed chamber.
+  claim every spot in @visited {
+    spot < @maze.spots.size and @open_chambers.has(@maze.spots[spot].chamber)
+  }
+  claim every end, beyond in @bores {
+    @visited.has(end)
+      and @maze.spots[end].beyond == beyond
+      and beyond < @maze.spots.size
+      and @open_chambers.has(@maze.spots[beyond].chamber)
+  }
+
+pub fn Wander.new(take maze: Maze) -> Wander {
+  claim identical(result.maze, old maze)
+  claim every chamber in result.open_chambers { chamber == result.maze.spots[0].chamber }
+
+  open_chambers = Set.of([maze.spots[0].chamber])
+  Wander { maze, at: 0, visited: Set.of([Size(0)]), bores: Map(), open_chambers }
+}
+
+pub fn Wander.spot(self) -> read Spot { @maze.spots[@at] }
+
+// Whether a crack or a bore joins two spots. A bore can be passed either way.
+pub fn Wander.can_pass(self, from: Size, to: Size) -> Bool {
+  @maze.spots[from].cracks.has(to) or @bores.get(from) == to or @bores.get(to) == from
+}
+
+pub fn Wander.exits(self, from: Size) -> List<Size> {
+  var exits = @maze.spots[from].cracks
+  for end, beyond in @bores {
+    if end == from { exits.push(beyond) }
+    if beyond == from { exits.push(end) }
+  }
+
+  exits
+}
+
+// A dead end stops being one once a needle has been through it, from either side.
+pub fn Wander.can_pierce(self, spot: Size) -> Bool {
+  claim if result { @maze.spots[spot].is_dead_end() }
+
+  @maze.spots[spot].beyond is some(beyond) and not @can_pass(spot, beyond)
+}
+
+pub fn Wander.is_sealed_beyond(self, spot: Size) -> Bool {
+  claim if result { @can_pierce(spot) }
+
+  @maze.spots[spot].beyond is some(beyond) and not @open_chambers.has(@maze.spots[beyond].chamber)
+}
+
+pub fn Wander.step(edit self, to: Size) -> ignorable Bool {
+  claim result == old @can_pass(@at, to)
+  claim @at == if result { to } else { old @at }
+  claim every spot: Size {
+    @visited.has(spot) == (spot == @at or (old @visited).has(spot))
+  }
+
+  claim identical(@maze, old @maze) and identical(@bores, old @bores)
+  claim identical(@open_chambers, old @open_chambers)
+
+  if not @can_pass(@at, to) { return false }
+  @at = to
+  @visited.add(to)
+  true
+}
+
+pub fn Wander.pierce(edit self) -> ignorable Bool {
+  claim result == old @can_pierce(@at)
+  claim if not result { identical(self, old self) }
+  claim if @spot().beyond is some(beyond) { @can_pass(@at, beyond) }
+
+  // It opens the chamber beyond and no other, and closes nothing.
+  claim if result and @spot().beyond is some(beyond) {
+    every chamber: u8 {
+      @open_chambers.has(chamber)
+        == (chamber == @maze.spots[beyond].chamber or (old @open_chambers).has(chamber))
+    }
+  }
+
+  claim identical(@maze, old @maze) and @at == old @at and identical(@visited, old @visited)
+
+  beyond = @spot().beyond else return false
+  if @can_pass(@at, beyond) { return false }
+  @bores[@at] = beyond
+  @open_chambers.add(@maze.spots[beyond].chamber)
+  true
+}
+
+// The page never calls this. It's the proof that enough piercing gets a breath from wherever it is
+// to any spot at all, by the same two moves that a person has.
+pub fn travel(edit wander: Wander, goal: Size) {
+  require goal < wander.maze.spots.size
+  claim wander.at == goal
+  claim terminates
+  claim never panics
+
+  follow_tour(edit wander, place_in_tour(wander.maze, wander.at), wander.maze.tour.size - 1)
+  follow_tour(edit wander, 0, place_in_tour(wander.maze, goal))
+}
+
+fn place_in_tour(maze: Maze, spot: Size) -> Size {
+  maze.tour.find(spot) else panic("the tour visits every spot")
+}
+
+fn follow_tour(edit wander: Wander, from: Size, to: Size) {
+  proved require from <= to < wander.maze.tour.size and wander.at == wander.maze.tour[from]
+  claim identical(wander.maze, old wander.maze) and wander.at == wander.maze.tour[to]
+
+  for place in from..to {
+    invariant identical(wander.maze, old wander.maze) and wander.at == wander.maze.tour[place]
+
+    next = wander.maze.tour[place + 1]
+    if not wander.can_pass(wander.at, next) { wander.pierce() }
+    wander.step(next)
+  }
+}
