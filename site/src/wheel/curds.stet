@@ -7,7 +7,7 @@ import ../rules/grid { Point }
 import ./shapes { crossings, distance, distance_to_edge, ease, is_inside, mirrored, origin, polar }
 import ./tracery { Hollow, Ring, glass_radius }
 
-const curd_area = 12_500.0
+const curd_area = 17_000.0
 const sample_spacing = 14.0
 
 // How far a curd strays from its ring's pattern, so that no two chambers are quite alike.
@@ -32,8 +32,8 @@ pub fn Chamber.bend(self, point: Point) -> Point {
 }
 
 // Every chamber of a ring gets the same mirrored pattern, which is what makes the wheel a rose.
-pub fn pack(ring: Ring, is_dark: Bool, edit rng: Rng) -> List<Chamber> {
-  pattern = design_pattern(ring, is_dark, edit rng)
+pub fn pack(ring: Ring, has_pale_rosette: Bool, edit rng: Rng) -> List<Chamber> {
+  pattern = design_pattern(ring, has_pale_rosette, edit rng)
   ring.turns.map(angle => {
     turn = polar(1.0, angle)
     Chamber {
@@ -47,7 +47,7 @@ pub fn pack(ring: Ring, is_dark: Bool, edit rng: Rng) -> List<Chamber> {
   })
 }
 
-fn design_pattern(ring: Ring, is_dark: Bool, edit rng: Rng) -> List<Curd> {
+fn design_pattern(ring: Ring, has_pale_rosette: Bool, edit rng: Rng) -> List<Curd> {
   samples = samples_of_half(ring.outline)
   rosette = half_rosette(ring.hollow)
   wanted = F64(samples.size) * sample_spacing * sample_spacing / curd_area
@@ -57,7 +57,7 @@ fn design_pattern(ring: Ring, is_dark: Bool, edit rng: Rng) -> List<Curd> {
 
   var curds = List<Curd>()
   for i, middle in middles {
-    tints = if (i < rosette.size) == is_dark {
+    tints = if (i < rosette.size) == has_pale_rosette {
       [Tint.ivory, :cream, :butter]
     } else {
       [Tint.amber, :honey, :butter]
@@ -75,7 +75,7 @@ fn half_rosette(hollow: Hollow) -> List<Point> {
   count = if hollow.radius > 55.0 { 4 } else { 3 }
   List.filled_by(
     count,
-    i => hollow.at + polar(hollow.radius + 26.0, pi * (F64(i) + 0.5) / F64(count)),
+    i => hollow.at + polar(hollow.radius + 36.0, pi * (F64(i) + 0.5) / F64(count)),
   )
 }
 

@@ -8,6 +8,7 @@ import ./shapes { mirrored, polar }
 
 // The glass ends here, and the rind begins.
 pub const glass_radius = 1200.0
+pub const rind_radius = 1310.0
 pub const wall_width = 34.0
 
 const curve_steps = 12

@@ -1,0 +1,48 @@
+// What part of the wheel is on the screen. The close view and the distant window differ only in
+// the Frame that they're painted through.
+import vectors { vec2 }
+import ../rules/grid { Point }
+import ../wheel/shapes { ease }
+
+// The point `middle` is in the middle of a screen of `size` pixels, with `scale` pixels to a unit.
+pub data Frame { middle: Point, scale: F64, size: Point }
+
+pub fn Frame.to_screen(self, point: Point) -> Point { (point - @middle) * @scale + @size * 0.5 }
+
+pub fn Frame.to_wheel(self, pixel: Point) -> Point {
+  (pixel - @size * 0.5) * (1.0 / @scale) + @middle
+}
+
+// Whether anything within `radius` of a point might be on the screen.
+pub fn Frame.shows(self, point: Point, radius: F64) -> Bool {
+  off = (point - @middle).abs() - @size * (0.5 / @scale)
+  off.x < radius and off.y < radius
+}
+
+// The breath can go this far from the middle of the close view before the view follows it.
+const slack = 70.0
+const seconds_to_pull_back = 1.8
+
+// A distance runs from 0, which is close, to 1, where the whole round shows.
+pub data Camera { focus: Point = vec2(0.0, 0.0), distance: F64 = 1.0, wanted_distance: F64 = 1.0 }
+
+pub fn Camera.follow(edit self, breath: Point, seconds: F64) {
+  away = breath - @focus
+  excess = max(away.length() - slack, 0.0)
+  @focus += away.normalize_or_zero() * (excess * (1.0 - (-3.0 * seconds).exp()))
+
+  most = seconds / seconds_to_pull_back
+  @distance += (@wanted_distance - @distance).clamp(-most, most)
+}
+
+pub fn Camera.frame(self, size: Point) -> Frame {
+  near = (size.x * size.y).sqrt() / 660.0
+  far = min(size.x / 2740.0, size.y / 3200.0)
+  share = ease(0.0, 1.0, @distance)
+  scale = near * (far / near).pow(share)
+
+  // The wheel sits a little high, to leave room for its ledge. The middle moves in step with the
+  // width of the view, which keeps the breath on the screen all the way out.
+  widening = (near / scale - 1.0) / (near / far - 1.0)
+  Frame { middle: @focus.mix(vec2(0.0, 150.0), widening), scale, size }
+}
