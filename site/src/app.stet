@@ -1,27 +1,28 @@
 import browser
 import vectors { vec2 }
-import ./paint/brushes { look_through }
-import ./paint/glass { Coat, Glass }
-import ./paint/tiles { Layer }
+import ./paint/scene { Scene }
 import ./play/camera { Camera }
+import ./wheel/paste { cheese_of }
 import ./wheel/wheel { Wheel }
 
-fn paint(canvas: HTMLCanvasElement) {
+fn animate(canvas: HTMLCanvasElement) {
   (width, height) = Window.size()
   canvas.width = width
   canvas.height = height
   pen = canvas.get_context("2d") else return
-  frame = Camera {}.frame(vec2(F64(width), F64(height)))
-  look_through(pen, frame)
-  glass = Glass(Wheel.checked(1) else return)
-  for coat in Coat.all {
-    var layer = Layer { coat }
-    layer.draw(pen, glass, frame, 0)
+  frame = Camera { distance: 0.0 }.frame(vec2(F64(width), F64(height)))
+  made = Wheel.checked(1) else return
+  var scene = Scene(made), cheese = cheese_of(made) else return
+  loop {
+    cheese.ripen()
+    scene.stain.note_growth(cheese.mold)
+    scene.paint(pen, cheese, frame)
+    await sleep(50ms)
   }
 }
 
 view Page() {
   <main class="dark">
-    <canvas role="img" aria-label="The cheese" on.mount={paint(element)}></canvas>
+    <canvas role="img" aria-label="The cheese" on.mount={await animate(element)}></canvas>
   </main>
 }

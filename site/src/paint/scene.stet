@@ -1,0 +1,28 @@
+// Paints the cheese. The close view and the distant window both come from the one function here.
+import browser
+import ../play/camera { Frame }
+import ../rules/cheese { Cheese }
+import ../wheel/wheel { Wheel }
+import ./brushes { Pen, look_through }
+import ./glass { Glass }
+import ./stain { Stain }
+import ./tiles { Layer }
+
+pub type Scene { glass: Glass, color: Layer, pub stain: Stain, leadwork: Layer }
+
+pub fn Scene.new(wheel: Wheel) -> Scene {
+  Scene {
+    glass: Glass(wheel),
+    color: Layer { coat: :color },
+    stain: Stain(),
+    leadwork: Layer { coat: :leadwork },
+  }
+}
+
+pub fn Scene.paint(edit self, pen: Pen, cheese: Cheese, frame: Frame, tile_budget: Int = 1) {
+  pen.reset()
+  look_through(pen, frame)
+  @color.draw(pen, @glass, frame, tile_budget)
+  @stain.draw(pen, cheese.mold)
+  @leadwork.draw(pen, @glass, frame, tile_budget)
+}

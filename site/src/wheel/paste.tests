@@ -1,0 +1,20 @@
+import vectors { vec2 }
+import ../rules/grid { cell_at }
+import ../rules/wander { travel }
+import ./wheel { wheel_numbered }
+
+test "a real wheel sets into a cheese, all of whose chambers can be opened" {
+  made = wheel_numbered(each(1, 2))
+  ripe = cheese_of(made) else panic("the paste disagrees with the maze")
+  expect ripe.mold.paste.chambers[cell_at(vec2(0.0, 1210.0))] == no_chamber
+  var walk = copy ripe.wander
+  for chamber in made.chambers {
+    expect ripe.mold.paste.firmness[cell_at(chamber.hollow.at)] == firmness_of_hollow
+    travel(
+      edit walk,
+      made.maze.spots.find_where(spot => spot.at == chamber.hollow.at) else panic("no hollow"),
+    )
+  }
+
+  expect walk.open_chambers.size == made.chambers.size
+}
