@@ -26,6 +26,8 @@ const seconds_to_pull_back = 1.8
 // A distance runs from 0, which is close, to 1, where the whole round shows.
 pub data Camera { focus: Point = vec2(0.0, 0.0), distance: F64 = 1.0, wanted_distance: F64 = 1.0 }
 
+pub fn Camera.is_pulled_back(self) -> Bool { @wanted_distance > 0.75 }
+
 pub fn Camera.follow(edit self, breath: Point, seconds: F64) {
   away = breath - @focus
   excess = max(away.length() - slack, 0.0)

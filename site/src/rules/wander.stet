@@ -1,5 +1,6 @@
 // Where the breath is, where it has been, and what it has opened. There are only two moves: a step
 // and a piercing.
+import ./grid { Point }
 import ./maze { Maze, Spot }
 
 pub type Wander {
@@ -31,6 +32,8 @@ pub fn Wander.new(take maze: Maze) -> Wander {
 }
 
 pub fn Wander.spot(self) -> read Spot { @maze.spots[@at] }
+
+pub fn Wander.place_of(self, spot: Size) -> Point { @maze.spots[spot].at }
 
 // Whether a crack or a bore joins two spots. A bore can be passed either way.
 pub fn Wander.can_pass(self, from: Size, to: Size) -> Bool {

@@ -1,0 +1,54 @@
+import vectors { vec2 }
+import ../wheel/shapes { distance, polar }
+
+const screen_middle: Point = vec2(640.0, 400.0)
+
+pub fn close_game(number: WheelNumber = 1) -> Game {
+  var game = Game(number, screen_middle * 2.0)
+  game.camera = Camera { distance: 0.0, wanted_distance: 0.0 }
+  game
+}
+
+fn Game.wait(edit self, seconds: Int, frame_rate: Int = 10) {
+  for _ in 0..seconds * frame_rate {
+    @advance(1.0 / F64(frame_rate), _ => {})
+  }
+}
+
+test "the breath drifts toward the pointer, and comes to rest at the wall" {
+  var game = close_game()
+  for eighth in 0..8 {
+    direction = polar(1.0, F64(eighth) * 0.785)
+    game.aim = :place(vec2(0.0, 0.0))
+    game.wait(4)
+    game.aim = :pixel(screen_middle + direction * 380.0)
+    game.wait(5)
+    rest = game.breath.at
+    game.wait(1)
+    expect game.breath.at == rest and game.breath.next is none
+    expect rest.dot(direction) > 200.0 and game.cheese.wander.spot().chamber == 0
+  }
+}
+
+test "it stops under a pointer that's near" {
+  var game = close_game()
+  game.aim = :pixel(screen_middle + vec2(0.0, -70.0))
+  game.wait(3)
+  expect distance(game.frame().to_screen(game.breath.at), vec2(640.0, 330.0)) < 15.0
+}
+
+test "the frame rate doesn't change the pace" {
+  var game = close_game()
+  game.aim = :place(vec2(0.0, -400.0))
+  game.wait(2, frame_rate: each(16, 128))
+
+  // It takes about a second to cross the hollow's 62 units, and then goes 150 in the next.
+  expect game.cheese.mold.now == 40 and game.breath.at.y.is_near(-212.0, 12.0)
+}
+
+test "while pulled back, the breath rests and the blue goes on growing" {
+  var game = Game(1, screen_middle * 2.0)
+  game.aim = :pixel(vec2(0.0, 0.0))
+  game.wait(2)
+  expect game.cheese.wander.visited.size == 1 and game.cheese.mold.growing.size > 100
+}
