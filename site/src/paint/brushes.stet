@@ -29,6 +29,13 @@ pub fn path_of(outline: [Point]) -> Path2D {
   path
 }
 
+pub fn line(from: Point, to: Point) -> Path2D {
+  path = Path2D()
+  path.move_to(from.x, from.y)
+  path.line_to(to.x, to.y)
+  path
+}
+
 pub fn circle(middle: Point, radius: F64) -> Path2D {
   path = Path2D()
   path.arc(middle.x, middle.y, radius, 0, tau)
@@ -69,4 +76,9 @@ pub fn linear(pen: Pen, from: Point, to: Point, colors: [Str]) -> CanvasGradient
   }
 
   gradient
+}
+
+pub fn glow(pen: Pen, middle: Point, radius: F64, colors: [Str]) {
+  pen.fill_style = radial(pen, middle, radius, colors)
+  pen.fill(circle(middle, radius))
 }

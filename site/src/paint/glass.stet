@@ -128,11 +128,11 @@ fn paint_surface(pen: Pen, pane: Pane, has_ripples: Bool, edit rng: Rng) {
 // Wavy streaks that run along `grain`, as in glass that's rolled by hand.
 fn paint_ripples(pen: Pen, middle: Point, grain: Point, edit rng: Rng) {
   phase = tau * rng.float()
-  for _ in 0..34 {
+  for _ in 0..26 {
     across = 2.0 * rng.float() - 1.0
     ripple = Path2D()
-    for step in -20..=20 {
-      along = F64(step) / 20.0
+    for step in -14..=14 {
+      along = F64(step) / 14.0
       wave = 0.08 * (along * 4.0 + across * 3.0 + phase).sin()
         + 0.02 * (along * 11.0 - across * 7.0).sin()
       point = middle + grain * along + grain.perpendicular() * (across + wave)

@@ -1,12 +1,13 @@
 // Paints the cheese. The close view and the distant window both come from the one function here.
 import browser
 import ../play/camera { Frame }
-import ../rules/cheese { Cheese }
+import ../play/game { Game }
 import ../wheel/wheel { Wheel }
 import ./brushes { Pen, look_through }
 import ./glass { Glass }
 import ./stain { Stain }
 import ./tiles { Layer }
+import ./wisp { paint_wisp }
 
 pub type Scene { glass: Glass, color: Layer, pub stain: Stain, leadwork: Layer }
 
@@ -19,10 +20,11 @@ pub fn Scene.new(wheel: Wheel) -> Scene {
   }
 }
 
-pub fn Scene.paint(edit self, pen: Pen, cheese: Cheese, frame: Frame, tile_budget: Int = 1) {
+pub fn Scene.paint(edit self, pen: Pen, game: Game, frame: Frame, tile_budget: Int = 1) {
   pen.reset()
   look_through(pen, frame)
   @color.draw(pen, @glass, frame, tile_budget)
-  @stain.draw(pen, cheese.mold)
+  @stain.draw(pen, game.cheese.mold)
   @leadwork.draw(pen, @glass, frame, tile_budget)
+  paint_wisp(pen, game.breath.at, game.trail, game.seconds)
 }

@@ -14,6 +14,8 @@ const ticks_of_trail = 18
 // What the breath drifts toward.
 pub type Aim = nowhere | pixel(Point) | place(Point) | heading(Point)
 
+pub type Request = aim(Aim) | switch_view
+
 pub type Game {
   pub readonly wheel: Wheel,
   pub readonly cheese: Cheese,
@@ -21,8 +23,8 @@ pub type Game {
   // Where the breath was at each of the last few ticks, newest first.
   pub readonly trail: List<Point> = [],
   pub readonly seconds: F64 = 0.0,
-  pub camera: Camera = Camera {},
-  pub aim: Aim = :nowhere,
+  pub readonly camera: Camera = Camera {},
+  aim: Aim = :nowhere,
   pub screen: Point,
 }
 
@@ -33,6 +35,13 @@ pub fn Game.new(number: WheelNumber, screen: Point) -> Game {
 }
 
 pub fn Game.frame(self) -> Frame { @camera.frame(@screen) }
+
+pub fn Game.handle(edit self, request: Request) {
+  match request {
+    :aim(aim) => @aim = aim
+    :switch_view => @camera.wanted_distance = if @camera.is_pulled_back() { 0.0 } else { 1.0 }
+  }
+}
 
 // The mold grows in ticks of its own, so that its pace is the same at any frame rate.
 pub fn Game.advance(edit self, seconds: F64, after_tick: fn(Mold)) {

@@ -6,7 +6,7 @@ import ./wander { Wander }
 
 // The air that a breath leaves at a spot in passing, and adds at each tick that it stays.
 const passing_air = 800
-const lingering_air = 22
+const lingering_air = 45
 
 // The most that lingering comes to.
 const most_air_in_crack = 1200

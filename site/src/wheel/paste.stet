@@ -15,7 +15,7 @@ const no_chamber: u8 = 255
 const marbling_side = 384
 
 const firmness_of_curd = 44.0
-const firmness_of_hollow: u8 = 10
+const firmness_of_hollow: u8 = 7
 
 pub fn cheese_of(wheel: Wheel) -> Cheese? { Cheese.checked(wheel.maze, paste_of(wheel)) }
 

@@ -1,0 +1,59 @@
+// The canvas, its frames, and the pointer on it.
+import browser
+import vectors { vec2 }
+import ./paint/scene { Scene }
+import ./play/game { Game }
+import ./play/status { status_of }
+import ./rules/grid { Point }
+import ./session
+
+// A hidden tab gets no frames, and a longer gap than this is taken to be a pause.
+const longest_frame_ms = 250.0
+
+// More pixels than this would slow the painting, and look no better.
+const most_pixels = 4_200_000.0
+
+fn animate(canvas: HTMLCanvasElement) {
+  pen = canvas.get_context("2d", alpha: false) else return
+  var game = Game(session.wheel_number, screen_size()), scene = Scene(game.wheel)
+  var last_frame = await Window.next_frame()
+  loop {
+    game.screen = screen_size()
+    fit(canvas, game.screen)
+    scene.paint(pen, game, game.frame())
+    session.report(status_of(game))
+
+    now = await Window.next_frame()
+    for request in session.take_requests() { game.handle(request) }
+    game.advance(
+      min(now - last_frame, longest_frame_ms) / 1000.0,
+      mold => scene.stain.note_growth(mold),
+    )
+    last_frame = now
+  }
+}
+
+fn screen_size() -> Point {
+  (width, height) = Window.size()
+  vec2(F64(max(width, 1)), F64(max(height, 1)))
+}
+
+fn fit(canvas: HTMLCanvasElement, size: Point) {
+  sharpness = min(window.device_pixel_ratio, (most_pixels / (size.x * size.y)).sqrt())
+  width = (size.x * sharpness).to_int_clamped(1, 8192)
+  height = (size.y * sharpness).to_int_clamped(1, 8192)
+  if (canvas.width, canvas.height) != (width, height) {
+    canvas.width = width
+    canvas.height = height
+  }
+}
+
+pub view Stage() {
+  <canvas
+    role="img"
+    aria-label="The cheese"
+    on.mount={await animate(element)}
+    on.pointermove={session.ask(:aim(:pixel(vec2(event.x, event.y))))}
+    on.pointerleave={session.ask(:aim(:nowhere))}
+  ></canvas>
+}
