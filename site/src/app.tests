@@ -33,3 +33,23 @@ test "blue wakes beside the crack that the breath takes, and not beside another"
   expect is_sea_green(tab.color_at(canvas, 662.0, 520.0))
   expect is_curd(tab.color_at(canvas, 900.0, 440.0))
 }
+
+test "a click at a dead end lights the chamber beyond, and no other" {
+  set_time_limit(2m)
+  tab = drift_in()
+  tab.point_at(canvas, 640.0, 100.0)
+  wait(4s)
+  tab.pointer_down()
+  tab.pointer_up()
+  tab.click("Pull back")
+  wait(4s)
+  expect tab.color_at(canvas, 662.0, 222.0).r > 245
+  expect tab.color_at(canvas, 662.0, 504.0).r < 230
+}
+
+test "the window glows in a dark cave, and lights its floor" {
+  tab = open_wheel()
+  expect is_curd(tab.color_at(canvas, 663.0, 372.0))
+  expect tab.color_at(canvas, 20.0, 400.0).r < 25
+  expect tab.color_at(canvas, 560.0, 740.0).r > tab.color_at(canvas, 150.0, 740.0).r + 50
+}

@@ -50,10 +50,13 @@ fn fit(canvas: HTMLCanvasElement, size: Point) {
 
 pub view Stage() {
   <canvas
-    role="img"
+    role="application"
+    tabindex="0"
     aria-label="The cheese"
     on.mount={await animate(element)}
     on.pointermove={session.ask(:aim(:pixel(vec2(event.x, event.y))))}
+    on.pointerdown={session.ask(:click(vec2(event.x, event.y)))}
+    on.keydown.enter={session.ask(:pierce)}
     on.pointerleave={session.ask(:aim(:nowhere))}
   ></canvas>
 }

@@ -1,6 +1,7 @@
 // Small helpers for painting on a canvas.
 import browser
 import math { tau }
+import vectors
 import ../play/camera { Frame }
 import ../rules/grid { Point }
 
@@ -12,6 +13,27 @@ pub fn new_pen(width: Int, height: Int) -> Pen {
   canvas.width = width
   canvas.height = height
   canvas.get_context("2d") else panic("a new canvas has a 2D context")
+}
+
+// `color_at` gets a point from (0, 0) to (1, 1), and gives red, green, blue and opacity up to 255.
+pub fn picture_of(
+  width: Int,
+  height: Int,
+  color_at: fn(Point) -> vectors.Vec4<F64>,
+) -> HTMLCanvasElement {
+  var bytes = List<u8>()
+  for y in 0..height {
+    for x in 0..width {
+      color = color_at(vectors.vec2(F64(x) / F64(width), F64(y) / F64(height)))
+      for part in [color.x, color.y, color.z, color.w] {
+        bytes.push(u8(part.to_int_clamped(0, 255)))
+      }
+    }
+  }
+
+  pen = new_pen(width, height)
+  pen.put_image_data(ImageData(Uint8ClampedArray(bytes), width), 0, 0)
+  pen.canvas
 }
 
 // Makes the pen work in the wheel's units, with the frame filling its canvas.
@@ -81,4 +103,9 @@ pub fn linear(pen: Pen, from: Point, to: Point, colors: [Str]) -> CanvasGradient
 pub fn glow(pen: Pen, middle: Point, radius: F64, colors: [Str]) {
   pen.fill_style = radial(pen, middle, radius, colors)
   pen.fill(circle(middle, radius))
+}
+
+// A number from 0 to 1 that looks random, and is the same at every frame for one trait of an item.
+pub fn scatter(item: Int, trait_number: Int) -> F64 {
+  ((F64(item) * 12.9898 + F64(trait_number) * 78.233).sin() * 43758.5453).floor_mod(1.0)
 }

@@ -2,14 +2,28 @@
 import browser
 import ../play/camera { Frame }
 import ../play/game { Game }
+import ../wheel/shapes { ease }
+import ../wheel/tracery { rind_radius }
 import ../wheel/wheel { Wheel }
-import ./brushes { Pen, look_through }
+import ./brushes { Pen, fill, look_through }
+import ./cave { darkness, draw_cave, new_cave }
 import ./glass { Glass }
+import ./piercing { paint_bore, paint_needle }
+import ./radiance { Radiance }
+import ./shaft { new_beam, paint_shaft }
 import ./stain { Stain }
 import ./tiles { Layer }
 import ./wisp { paint_wisp }
 
-pub type Scene { glass: Glass, color: Layer, pub stain: Stain, leadwork: Layer }
+pub type Scene {
+  glass: Glass,
+  color: Layer,
+  pub stain: Stain,
+  leadwork: Layer,
+  beam: HTMLCanvasElement,
+  cave: HTMLCanvasElement,
+  radiance: Radiance,
+}
 
 pub fn Scene.new(wheel: Wheel) -> Scene {
   Scene {
@@ -17,14 +31,39 @@ pub fn Scene.new(wheel: Wheel) -> Scene {
     color: Layer { coat: :color },
     stain: Stain(),
     leadwork: Layer { coat: :leadwork },
+    beam: new_beam(),
+    cave: new_cave(),
+    radiance: Radiance(),
   }
 }
 
 pub fn Scene.paint(edit self, pen: Pen, game: Game, frame: Frame, tile_budget: Int = 1) {
   pen.reset()
+  pen.fill_style = darkness
+  pen.fill_rect(0, 0, pen.canvas.width, pen.canvas.height)
   look_through(pen, frame)
+  half_view = frame.size * (0.5 / frame.scale)
+  if (frame.middle.abs() + half_view).length() > rind_radius { draw_cave(pen, @cave) }
+
   @color.draw(pen, @glass, frame, tile_budget)
   @stain.draw(pen, game.cheese.mold)
+  @dim_sealed_chambers(pen, game)
   @leadwork.draw(pen, @glass, frame, tile_budget)
+  for needle in game.needles { paint_bore(pen, needle, game) }
+  for needle in game.needles { paint_shaft(pen, @beam, needle, frame, game.seconds) }
+
+  // The glow comes up as the last of the wheel comes into view.
+  glow = ease(0.6 * rind_radius, rind_radius, min(half_view.x, half_view.y))
+  if glow > 0.0 { @radiance.paint(pen, frame, glow) }
+
   paint_wisp(pen, game.breath.at, game.trail, game.seconds)
+  for needle in game.needles { paint_needle(pen, needle, game.seconds) }
+}
+
+// A chamber is dim until a needle lets the light in.
+fn Scene.dim_sealed_chambers(self, pen: Pen, game: Game) {
+  for number, outline in @glass.chambers {
+    light = game.light_in(u8(number))
+    if light < 1.0 { fill(pen, outline, "rgb(122 66 0 / {0.54 * (1.0 - light)})") }
+  }
 }

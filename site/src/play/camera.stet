@@ -43,8 +43,8 @@ pub fn Camera.frame(self, size: Point) -> Frame {
   share = ease(0.0, 1.0, @distance)
   scale = near * (far / near).pow(share)
 
-  // The wheel sits a little high, to leave room for its ledge. The middle moves in step with the
-  // width of the view, which keeps the breath on the screen all the way out.
+  // The wheel sits a little high, to leave room for its light on the floor. The middle moves in
+  // step with the width of the view, which keeps the breath on the screen all the way out.
   widening = (near / scale - 1.0) / (near / far - 1.0)
   Frame { middle: @focus.mix(vec2(0.0, 150.0), widening), scale, size }
 }

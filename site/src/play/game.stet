@@ -3,10 +3,12 @@ import ../rules/cheese { Cheese }
 import ../rules/grid { Point }
 import ../rules/mold { Mold, ticks_a_second }
 import ../wheel/paste { cheese_of }
+import ../wheel/shapes { distance }
 import ../wheel/wheel { Wheel, WheelNumber }
 import ./breath { Breath }
 import ./camera { Camera, Frame }
-import ./steering { route_toward }
+import ./needle { Needle }
+import ./steering { dead_end_near, dead_end_reach, route_to, route_toward }
 
 const seconds_a_tick: F64 = 1.0 / F64(ticks_a_second)
 const ticks_of_trail = 18
@@ -14,7 +16,9 @@ const ticks_of_trail = 18
 // What the breath drifts toward.
 pub type Aim = nowhere | pixel(Point) | place(Point) | heading(Point)
 
-pub type Request = aim(Aim) | switch_view
+pub type Request = aim(Aim) | click(Point) | pierce | switch_view
+
+pub type Errand = drifting | going_to_pierce(end: Size) | awaiting_needle(lands_at: F64)
 
 pub type Game {
   pub readonly wheel: Wheel,
@@ -22,6 +26,8 @@ pub type Game {
   pub readonly breath: Breath,
   // Where the breath was at each of the last few ticks, newest first.
   pub readonly trail: List<Point> = [],
+  pub readonly errand: Errand = :drifting,
+  pub readonly needles: List<Needle> = [],
   pub readonly seconds: F64 = 0.0,
   pub readonly camera: Camera = Camera {},
   aim: Aim = :nowhere,
@@ -36,18 +42,42 @@ pub fn Game.new(number: WheelNumber, screen: Point) -> Game {
 
 pub fn Game.frame(self) -> Frame { @camera.frame(@screen) }
 
+// This is 0 in a sealed chamber, and rises to 1 once it has been opened.
+pub fn Game.light_in(self, chamber: u8) -> F64 {
+  if not @cheese.wander.open_chambers.has(chamber) { return 0.0 }
+  @needles.first_where(needle => needle.unseals == chamber)?.light(@seconds) else 1.0
+}
+
 pub fn Game.handle(edit self, request: Request) {
   match request {
     :aim(aim) => @aim = aim
+    :click(_) if @camera.is_pulled_back() => @camera.wanted_distance = 0.0
+    :click(pixel) => @click(@frame().to_wheel(pixel))
+    :pierce => if @dead_end_at_hand() is some(end) { @go_and_pierce(end) }
     :switch_view => @camera.wanted_distance = if @camera.is_pulled_back() { 0.0 } else { 1.0 }
   }
+}
+
+pub fn Game.dead_end_at_hand(self) -> Size? { dead_end_near(@cheese.wander, @cheese.wander.at) }
+
+// A click pierces the dead end that the breath is at, or else the one that was clicked. A click
+// that draws the breath away from a dead end doesn't, since that's how a finger says where to go.
+fn Game.click(edit self, place: Point) {
+  wander = @cheese.wander
+  end = dead_end_near(wander, route_toward(wander, place).last() else wander.at) else return
+  if @dead_end_at_hand() == end or distance(place, wander.place_of(end)) < 2.0 * dead_end_reach {
+    @go_and_pierce(end)
+  }
+}
+
+fn Game.go_and_pierce(edit self, end: Size) {
+  if @errand is not :awaiting_needle(_) { @errand = :going_to_pierce(end) }
 }
 
 // The mold grows in ticks of its own, so that its pace is the same at any frame rate.
 pub fn Game.advance(edit self, seconds: F64, after_tick: fn(Mold)) {
   @seconds += seconds
-  target = @target()
-  @breath.drift(edit @cheese, seconds, walk => route_toward(walk, try target).first())
+  @move_breath(seconds)
   @camera.follow(@breath.at, seconds)
   while F64(@cheese.mold.now + 1) * seconds_a_tick <= @seconds {
     @cheese.ripen()
@@ -55,6 +85,34 @@ pub fn Game.advance(edit self, seconds: F64, after_tick: fn(Mold)) {
     @trail.insert(0, @breath.at)
     @trail.truncate(ticks_of_trail)
   }
+}
+
+fn Game.move_breath(edit self, seconds: F64) {
+  match @errand {
+    :drifting => {
+      target = @target()
+      @breath.drift(edit @cheese, seconds, walk => route_toward(walk, try target).first())
+    }
+    :going_to_pierce(end) => {
+      @breath.drift(edit @cheese, seconds, walk => route_to(walk, end).first())
+      if @breath.next is none { @call_needle() }
+    }
+    :awaiting_needle(lands_at) => {
+      if @seconds < lands_at { return }
+      @cheese.pierce()
+      @errand = :drifting
+    }
+  }
+}
+
+fn Game.call_needle(edit self) {
+  called = Needle.aimed(@cheese.wander, @seconds) else {
+    @errand = :drifting
+    return
+  }
+
+  @errand = :awaiting_needle(called.lands_at)
+  @needles.push(called)
 }
 
 // The breath rests while the whole window is being looked at.

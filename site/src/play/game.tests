@@ -52,3 +52,64 @@ test "while pulled back, the breath rests and the blue goes on growing" {
   game.wait(2)
   expect game.cheese.wander.visited.size == 1 and game.cheese.mold.growing.size > 100
 }
+
+const above: Point = vec2(640.0, 20.0)
+
+fn at_top_of_heart() -> Game {
+  var game = close_game()
+  game.aim = :pixel(above)
+  game.wait(4)
+  game
+}
+
+test "a click at a dead end brings the needle from the rind, and it opens the wall as it lands" {
+  var game = at_top_of_heart()
+  game.handle(:click(above))
+  game.wait(1)
+  [needle] = game.needles else panic("there's one needle")
+  expect needle.entry.length().is_near(1310.0, 0.01) and needle.entry.y < -1200.0
+  expect needle.tip == game.breath.at and needle.unseals == 1
+  expect game.cheese.wander.open_chambers.size == 1 and game.light_in(1) == 0.0
+  game.wait(3)
+  expect game.cheese.wander.spot().chamber == 1
+  expect [0, 1, 2].map(chamber => game.light_in(u8(chamber))) == [1.0, 1.0, 0.0]
+  expect needle.depth(needle.lands_at) == 1.0 and needle.depth(game.seconds) == 0.0
+}
+
+test "clicking again, turning away or pulling back doesn't upset a needle that's on its way" {
+  var game = at_top_of_heart()
+  game.handle(:pierce)
+  game.wait(1)
+  game.handle(
+    each(
+      Request.click(above),
+      Request.pierce,
+      Request.switch_view,
+      Request.aim(:place(vec2(0.0, 0.0))),
+    )
+  )
+  game.wait(2)
+  expect game.needles.size == 1 and game.cheese.wander.open_chambers.has(1)
+}
+
+test "a click away from any dead end pierces nothing" {
+  var game = close_game()
+  game.handle(:click(vec2(640.0, 300.0)))
+  game.handle(:pierce)
+  game.wait(4)
+  expect game.needles.is_empty()
+}
+
+test "a click that draws the breath back from a dead end pierces nothing" {
+  var game = at_top_of_heart()
+  game.handle(:click(vec2(640.0, 600.0)))
+  game.wait(4)
+  expect game.needles.is_empty()
+}
+
+test "a click on a dead end that's further off sends the breath to pierce it" {
+  var game = close_game()
+  game.handle(:click(above))
+  game.wait(5)
+  expect game.cheese.wander.open_chambers.has(1)
+}

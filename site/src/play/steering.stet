@@ -14,13 +14,13 @@ const reluctance = 0.18
 pub const dead_end_reach = 36.0
 
 // How far it is to each spot that's in range, and the step before it.
-pub data Survey { lengths: Map<Size, F64> = Map(), came_from: Map<Size, Size> = Map() }
+data Survey { lengths: Map<Size, F64> = Map(), came_from: Map<Size, Size> = Map() }
 
 data Lead { spot: Size, from: Size, length: F64 }
 
 fn is_shorter(a: Lead, b: Lead) -> Bool { a.length < b.length }
 
-pub fn survey(wander: Wander, start: Size, range: F64 = foresight) -> Survey {
+fn survey(wander: Wander, start: Size, range: F64 = foresight) -> Survey {
   var found = Survey {}, leads = Heap<Lead>()
   leads.push(Lead { spot: start, from: start, length: 0.0 }, is_shorter)
   while leads.pop(is_shorter) is some(lead) and lead.length <= range {
@@ -35,6 +35,10 @@ pub fn survey(wander: Wander, start: Size, range: F64 = foresight) -> Survey {
   }
 
   found
+}
+
+pub fn route_to(wander: Wander, spot: Size) -> List<Size> {
+  retrace(survey(wander, wander.at, range: 2.0 * foresight).came_from, spot)
 }
 
 pub fn route_toward(wander: Wander, target: Point) -> List<Size> {
