@@ -7,7 +7,7 @@ type Rgb = vectors.Vec3<F64>
 
 // Each runs from sea green to cobalt. Blue is pale at its fringe, and deep where it's vigorous.
 const fringe: List<Rgb> = [
-  vec3(120.0, 214.0, 170.0), vec3(66.0, 182.0, 190.0), vec3(62.0, 140.0, 226.0),
+  vec3(96.0, 208.0, 172.0), vec3(52.0, 174.0, 190.0), vec3(36.0, 112.0, 214.0),
 ]
 
 const deep: List<Rgb> = [
@@ -16,6 +16,11 @@ const deep: List<Rgb> = [
 
 // Vigor beyond this looks no different.
 pub const deepest_vigor = 640
+
+// Firm curd never takes the full color, so the veins still show inside a bloom.
+pub fn vigor_seen(vigor: u16, firmness: u8) -> Int {
+  min(Int(vigor), max(deepest_vigor - 5 * Int(firmness), 200))
+}
 
 // Red, green, blue and opacity.
 pub fn color_of_blue(ripeness: Int, vigor: Int) -> List<u8> {

@@ -16,7 +16,7 @@ pub fn paint_bore(pen: Pen, needle: Needle, game: Game) {
   stroke(pen, path, "#14131a", 16.0)
   stroke(pen, path, "#6e6a6c", 13.0)
   pen.line_cap = :round
-  stroke(pen, path, "#312016", 10.0)
+  stroke(pen, path, "#1e1616", 10.0)
 
   mold = game.cheese.mold
   colors = [needle.bore_start, needle.tip].map(end => {

@@ -5,6 +5,7 @@ import ../play/game { Game }
 import ../wheel/shapes { ease }
 import ../wheel/tracery { rind_radius }
 import ../wheel/wheel { Wheel }
+import ./bloom { paint_bloom }
 import ./brushes { Pen, fill, look_through }
 import ./cave { darkness, draw_cave, new_cave }
 import ./glass { Glass }
@@ -49,6 +50,7 @@ pub fn Scene.paint(edit self, pen: Pen, game: Game, frame: Frame, tile_budget: I
   @stain.draw(pen, game.cheese.mold)
   @dim_sealed_chambers(pen, game)
   @leadwork.draw(pen, @glass, frame, tile_budget)
+  paint_blooms(pen, game, frame)
   for needle in game.needles { paint_bore(pen, needle, game) }
   for needle in game.needles { paint_shaft(pen, @beam, needle, frame, game.seconds) }
 
@@ -58,6 +60,21 @@ pub fn Scene.paint(edit self, pen: Pen, game: Game, frame: Frame, tile_budget: I
 
   paint_wisp(pen, game.breath.at, game.trail, game.seconds)
   for needle in game.needles { paint_needle(pen, needle, game.seconds) }
+}
+
+// Tufts are too fine to make out from far off.
+fn paint_blooms(pen: Pen, game: Game, frame: Frame) {
+  clarity = ease(0.3, 0.6, frame.scale)
+  if clarity == 0.0 { return }
+  pen.global_alpha = clarity
+  for chamber in game.wheel.chambers {
+    hollow = chamber.hollow
+    if frame.shows(hollow.at, hollow.radius) {
+      paint_bloom(pen, hollow, game.cheese.mold, game.seconds)
+    }
+  }
+
+  pen.global_alpha = 1
 }
 
 // A chamber is dim until a needle lets the light in.

@@ -23,7 +23,7 @@ pub fn new_beam() -> HTMLCanvasElement {
     light = 0.72 * streaks * ease(0.46, 0.04, across.abs())
     shade = 0.3 * ease(1.0, 0.4, across.abs()) * (1.0 - light)
     share = light / (light + shade + 1e-6)
-    color = vec3(70.0, 28.0, 0.0).mix(vec3(255.0, 238.0, 178.0), share)
+    color = vec3(112.0, 52.0, 0.0).mix(vec3(255.0, 238.0, 178.0), share)
     vectors.Vec4.of(color, 255.0 * (light + shade) * ease(0.0, 0.24, at.x))
   })
 }
@@ -33,7 +33,7 @@ pub fn paint_shaft(pen: Pen, beam: HTMLCanvasElement, needle: Needle, frame: Fra
   length = needle.length()
   if not frame.shows(needle.tip.mix(needle.entry, 0.5), length / 2.0 + overshoot) { return }
   freshness = ease(needle.lands_at + 14.0, needle.lands_at + 4.0, seconds)
-  strength = needle.light(seconds) * (0.1 + 0.9 * freshness)
+  strength = needle.light(seconds) * (0.07 + 0.93 * freshness)
   pen.save()
   face_along(pen, needle)
   pen.global_alpha = strength

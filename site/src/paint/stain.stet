@@ -4,7 +4,7 @@ import browser
 import ../rules/grid { reach, side }
 import ../rules/mold { Mold, ticks_to_ripen }
 import ./brushes { Pen, new_pen }
-import ./hues { color_of_blue, deepest_vigor }
+import ./hues { color_of_blue, deepest_vigor, vigor_seen }
 
 const patch_side = 32
 const patches_across = side / patch_side
@@ -63,7 +63,7 @@ fn Stain.paint_patch(self, number: Int, mold: Mold) {
     for x in 0..patch_side {
       cell = (top + y) * side + left + x
       if not mold.is_blue(cell) { continue }
-      depth = min(Int(mold.vigor[cell]), deepest_vigor) / vigor_a_shade
+      depth = vigor_seen(mold.vigor[cell], mold.paste.firmness[cell]) / vigor_a_shade
       shade = mold.ripeness(cell) / ticks_a_shade * vigor_shades + depth
       for part in 0..4 {
         pixels[4 * (y * patch_side + x) + part] = @palette[4 * shade + part]

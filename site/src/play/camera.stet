@@ -31,14 +31,14 @@ pub fn Camera.is_pulled_back(self) -> Bool { @wanted_distance > 0.75 }
 pub fn Camera.follow(edit self, breath: Point, seconds: F64) {
   away = breath - @focus
   excess = max(away.length() - slack, 0.0)
-  @focus += away.normalize_or_zero() * (excess * (1.0 - (-3.0 * seconds).exp()))
+  @focus += away.normalize_or_zero() * (excess * (1.0 - (-4.0 * seconds).exp()))
 
   most = seconds / seconds_to_pull_back
   @distance += (@wanted_distance - @distance).clamp(-most, most)
 }
 
 pub fn Camera.frame(self, size: Point) -> Frame {
-  near = (size.x * size.y).sqrt() / 660.0
+  near = (size.x * size.y).sqrt() / 700.0
   far = min(size.x / 2740.0, size.y / 3200.0)
   share = ease(0.0, 1.0, @distance)
   scale = near * (far / near).pow(share)

@@ -5,12 +5,12 @@ import ./mold { Mold, Paste, has_not_faded }
 import ./wander { Wander }
 
 // The air that a breath leaves at a spot in passing, and adds at each tick that it stays.
-const passing_air = 800
-const lingering_air = 45
+const passing_air = 1000
+const lingering_air = 30
 
 // The most that lingering comes to.
-const most_air_in_crack = 1200
-const most_air_in_hollow = 3000
+const most_air_in_crack = 1400
+const most_air_in_hollow = 3600
 
 pub type Cheese { pub readonly wander: Wander, pub readonly mold: Mold }
   claim is_set_in(@wander.maze, @mold.paste)

@@ -38,18 +38,18 @@ test "lingering in a hollow blooms, up to a limit" {
   var cheese = small_cheese() else panic("it's a sound cheese")
   cheese.wait()
 
-  // Air of 3000 pays for 14 cells each way.
-  expect cheese.height_of_blue(0.0) == 29
+  // Air of 3600 pays for 17 cells each way.
+  expect cheese.height_of_blue(0.0) == 35
 }
 
 test "blue follows the breath through a wall, and doesn't go ahead of it" {
   var cheese = small_cheese() else panic("it's a sound cheese")
   expect cheese.step(1) and cheese.step(2) and not cheese.step(3) and cheese.pierce()
   cheese.wait()
-  expect cheese.height_of_blue(10.0) == 7 and cheese.height_of_blue(20.0) == 11
+  expect cheese.height_of_blue(10.0) == 9 and cheese.height_of_blue(20.0) == 13
   expect cheese.mold.is_blue(cell_at(vec2(22.0, 0.0))) and cheese.height_of_blue(23.0) == 0
   expect cheese.height_of_blue(30.0) == 0
   expect cheese.step(3) and cheese.step(2)
   cheese.wait()
-  expect cheese.height_of_blue(30.0) == 7
+  expect cheese.height_of_blue(30.0) == 9
 }

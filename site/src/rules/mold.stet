@@ -10,8 +10,8 @@ pub const ticks_a_second = 20
 // How long blue takes to go from sea green to cobalt.
 pub const ticks_to_ripen = 50 * ticks_a_second
 
-// At each tick, an aired cell takes up one part in this many of the air that it has left.
-const slowness = 60
+// The larger this is, the longer a cell takes to use its air.
+const slowness = 16_000
 
 // What blue grows in: the chamber that each cell belongs to, and how firm it is.
 pub data Paste { chambers: List<u8>, firmness: List<u8> }
@@ -99,12 +99,13 @@ pub fn Mold.grow(edit self) {
   for cell in @air.keys() { @take_up_air(cell) }
 }
 
+// Blue wakes quickly, so that it's seen right behind the breath, and then slows to a creep.
 fn Mold.take_up_air(edit self, cell: Cell) {
   amount = @air.get(cell) else return
-  vigor = @vigor[cell]
-  if vigor < amount {
-    @strengthen(cell, vigor + 1 + (amount - vigor) / slowness, cell)
-  }
+  unused = Int(amount) - @vigor[cell]
+  if unused <= 0 { return }
+  gain = min(unused, 3 + unused * unused / slowness)
+  @strengthen(cell, u16(@vigor[cell] + gain), cell)
 }
 
 fn Mold.spread_from(edit self, cell: Cell) {

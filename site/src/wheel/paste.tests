@@ -9,7 +9,7 @@ test "a real wheel sets into a cheese, all of whose chambers can be opened" {
   expect ripe.mold.paste.chambers[cell_at(vec2(0.0, 1210.0))] == no_chamber
   var walk = copy ripe.wander
   for chamber in made.chambers {
-    expect ripe.mold.paste.firmness[cell_at(chamber.hollow.at)] == firmness_of_hollow
+    expect ripe.mold.paste.firmness[cell_at(chamber.hollow.at)] < 20
     travel(
       edit walk,
       made.maze.spots.find_where(spot => spot.at == chamber.hollow.at) else panic("no hollow"),

@@ -11,7 +11,7 @@ pub const glass_radius = 1200.0
 pub const rind_radius = 1310.0
 pub const wall_width = 34.0
 
-const curve_steps = 12
+const curve_steps = 16
 
 pub data Hollow { at: Point, radius: F64 }
 
