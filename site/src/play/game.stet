@@ -35,7 +35,7 @@ pub type Game {
 }
 
 pub fn Game.new(number: WheelNumber, screen: Point) -> Game {
-  made = Wheel.checked(number) else panic("wheel {number} has a spot that's out of reach")
+  made = Wheel(number)
   set = cheese_of(made) else panic("wheel {number} has a spot outside its chamber")
   Game { breath: Breath { at: set.wander.spot().at }, wheel: made, cheese: set, screen }
 }

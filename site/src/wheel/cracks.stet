@@ -16,17 +16,25 @@ pub type Seam = (Int, Int)
 // A chamber's spots, of which the first is in its hollow, and the seams that they lie on.
 pub data Cracks { spots: List<Spot> = [], seams: List<Seam> = [] }
 
-pub fn find_cracks(chamber: Chamber, number: u8) -> Cracks {
-  var cracks = Cracks {}, first_spots = Map<Seam, Size>()
-  cracks.spots.push(Spot { at: chamber.hollow.at, chamber: number, is_in_hollow: true })
+// The points along each seam that might be a crack.
+pub type Lines = Map<Seam, List<Point>>
+
+pub fn find_lines(chamber: Chamber) -> Lines {
+  var lines = Lines()
   for second in 0..chamber.curds.size {
     for first in 0..second {
       points = points_of_crack(chamber, (first, second))
-      if points.size > 1 {
-        first_spots[(first, second)] = cracks.string(points, chamber, number)
-      }
+      if points.size > 1 { lines[(first, second)] = points }
     }
   }
+
+  lines
+}
+
+pub fn Cracks.new(lines: Lines, chamber: Chamber, number: u8) -> Cracks {
+  var cracks = Cracks {}, first_spots = Map<Seam, Size>()
+  cracks.spots.push(Spot { at: chamber.hollow.at, chamber: number, is_in_hollow: true })
+  for seam, points in lines { first_spots[seam] = cracks.string(points, chamber, number) }
 
   cracks.join_across_hollow()
 

@@ -1,8 +1,8 @@
 import ./shapes { is_inside }
-import ./wheel { wheel_numbered }
+import ./wheel { Wheel }
 
 test "no spot in a crack is under glass" {
-  made = wheel_numbered(each(1, 2, 3))
+  made = Wheel(each(1, 2, 3))
   for number, chamber in made.chambers {
     spots = made.maze.spots.filter(spot => spot.chamber == number and not spot.is_in_hollow)
     for curd in 0..chamber.curds.size {

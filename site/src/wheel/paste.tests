@@ -1,10 +1,9 @@
 import vectors { vec2 }
 import ../rules/grid { cell_at }
 import ../rules/wander { travel }
-import ./wheel { wheel_numbered }
 
 test "a real wheel sets into a cheese, all of whose chambers can be opened" {
-  made = wheel_numbered(each(1, 2))
+  made = Wheel(each(1, 2))
   ripe = cheese_of(made) else panic("the paste disagrees with the maze")
   expect ripe.mold.paste.chambers[cell_at(vec2(0.0, 1210.0))] == no_chamber
   var walk = copy ripe.wander

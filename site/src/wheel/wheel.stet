@@ -1,11 +1,13 @@
 // Makes a whole wheel from its number. The same number always gives the same wheel.
-import random
+import random { Rng }
 import ../rules/maze { Maze, Spot }
-import ./cracks { Seam, find_cracks }
+import ./cracks { Cracks, Lines, Seam, find_lines }
 import ./curds { Chamber, pack }
+import ./shapes { distance }
 import ./tracery { design_rings }
 
 pub const wheel_count = 999
+const longest_bore = 140.0
 
 pub type WheelNumber = Int where 1 <= it <= wheel_count
 
@@ -17,27 +19,52 @@ pub data Wheel {
   maze: Maze,
 }
 
-// Returns none if some part of the wheel would be out of reach.
-pub fn Wheel.checked(number: WheelNumber) -> Wheel? {
-  var rng = random.new(number), chambers = List<Chamber>()
+// A few designs leave some spot out of reach. Those are thrown away, and the next one is tried.
+pub fn Wheel.new(number: WheelNumber) -> Wheel {
+  var rng = random.new(number)
+  loop {
+    if design(number, edit rng) is some(wheel) { return wheel }
+  }
+}
+
+fn design(number: WheelNumber, edit rng: Rng) -> Wheel? {
+  var chambers = List<Chamber>()
   for i, ring in design_rings(edit rng) { chambers.append(pack(ring, i % 2 == 1, edit rng)) }
 
-  var spots = List<Spot>(), open_seams = List<List<Seam>>()
-  for i, chamber in chambers {
-    found = find_cracks(chamber, u8(i))
-    first = spots.size
-    for spot in found.spots {
-      spots.push(Spot { ..spot, cracks: spot.cracks.map(to => Size(first + to)) })
+  // A crack that ends too far from any other chamber is shut, which may leave new dead ends.
+  var lines = chambers.map(find_lines)
+  loop {
+    found = List.filled_by(chambers.size, i => Cracks(lines[i], chambers[i], u8(i)))
+    spots = all_spots(found)
+    remote = spots.filter(
+      spot => spot.beyond is some(beyond) and distance(spot.at, spots[beyond].at) > longest_bore
+    )
+    if remote.is_empty() {
+      open_seams = found.map(part => part.seams)
+      return Wheel { number, chambers, open_seams, maze: try Maze.checked(spots) }
     }
 
-    open_seams.push(found.seams)
+    for end in remote {
+      lines[end.chamber].retain((_, points) => not points.has(end.at))
+    }
+  }
+}
+
+// Puts the chambers' spots in one list, and finds what's beyond each dead end.
+fn all_spots(parts: [Cracks]) -> List<Spot> {
+  var spots = List<Spot>()
+  for part in parts {
+    first = spots.size
+    for spot in part.spots {
+      spots.push(Spot { ..spot, cracks: spot.cracks.map(to => Size(first + to)) })
+    }
   }
 
   for i in 0..spots.size {
     if spots[i].is_dead_end() { spots[i].beyond = nearest_over_wall(spots[i], spots) }
   }
 
-  Wheel { number, chambers, open_seams, maze: try Maze.checked(spots) }
+  spots
 }
 
 fn nearest_over_wall(end: Spot, spots: [Spot]) -> Size? {

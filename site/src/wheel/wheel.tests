@@ -1,11 +1,8 @@
 import ./shapes { distance }
 
-pub fn wheel_numbered(number: WheelNumber) -> Wheel {
-  Wheel.checked(number) else panic("wheel {number} has a spot that's out of reach")
-}
-
+// The first designs of wheels 27 and 61 are unsound.
 test "a wheel is sound, and its spots lie along its cracks" {
-  wheel = wheel_numbered(each(1, 2, 3, 7, 500, wheel_count))
+  wheel = Wheel(each(1, 2, 3, 7, 27, 61, 500, wheel_count))
   spots = wheel.maze.spots
   for i, chamber in wheel.chambers {
     expect spots.any(spot => spot.chamber == i and spot.at == chamber.hollow.at)
@@ -14,10 +11,11 @@ test "a wheel is sound, and its spots lie along its cracks" {
   for spot in spots {
     expect wheel.chambers[spot.chamber].depth_of(spot.at) > 17.0
     expect spot.is_in_hollow or spot.cracks.all(to => distance(spot.at, spots[to].at) < 15.0)
+    if spot.beyond is some(beyond) { expect distance(spot.at, spots[beyond].at) <= 140.0 }
   }
 }
 
 test "a number always gives the same wheel" {
-  expect wheel_numbered(5) == wheel_numbered(5)
-  expect wheel_numbered(5).chambers != wheel_numbered(6).chambers
+  expect Wheel(5) == Wheel(5)
+  expect Wheel(5).chambers != Wheel(6).chambers
 }
