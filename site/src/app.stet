@@ -1,8 +1,9 @@
+import ./controls
 import ./session
 import ./stage { Stage }
 
 view Page() {
-  <main class="dark">
+  <main class="dark" on.keydown={controls.key_down(event)} on.keyup={controls.key_up(event)}>
     <Stage/>
     <nav>
       <button on.click={session.ask(:switch_view)}>

@@ -1,6 +1,7 @@
 // The canvas, its frames, and the pointer on it.
 import browser
 import vectors { vec2 }
+import ./controls
 import ./paint/scene { Scene }
 import ./play/game { Game }
 import ./play/status { status_of }
@@ -50,13 +51,18 @@ fn fit(canvas: HTMLCanvasElement, size: Point) {
 
 pub view Stage() {
   <canvas
+    id="stage"
     role="application"
     tabindex="0"
     aria-label="The cheese"
     on.mount={await animate(element)}
-    on.pointermove={session.ask(:aim(:pixel(vec2(event.x, event.y))))}
-    on.pointerdown={session.ask(:click(vec2(event.x, event.y)))}
+    on.pointerdown={controls.press(event)}
+    on.pointermove={controls.move(event)}
+    on.pointerup={controls.lift(event)}
+    on.pointercancel={controls.cancel(event)}
+    on.pointerleave={controls.leave(event)}
+    on.wheel={controls.scroll(event)}
     on.keydown.enter={session.ask(:pierce)}
-    on.pointerleave={session.ask(:aim(:nowhere))}
+    on.keydown.space={session.ask(:pierce)}
   ></canvas>
 }

@@ -22,11 +22,21 @@ pub fn Frame.shows(self, point: Point, radius: F64) -> Bool {
 // The breath can go this far from the middle of the close view before the view follows it.
 const slack = 70.0
 const seconds_to_pull_back = 1.8
+const pulled_back_distance = 0.75
 
 // A distance runs from 0, which is close, to 1, where the whole round shows.
 pub data Camera { focus: Point = vec2(0.0, 0.0), distance: F64 = 1.0, wanted_distance: F64 = 1.0 }
 
-pub fn Camera.is_pulled_back(self) -> Bool { @wanted_distance > 0.75 }
+pub fn Camera.is_pulled_back(self) -> Bool { @wanted_distance > pulled_back_distance }
+
+pub fn Camera.is_close(self) -> Bool { max(@distance, @wanted_distance) <= pulled_back_distance }
+
+// A factor above 1 goes closer.
+pub fn Camera.zoom(edit self, factor: F64) {
+  if factor > 0.0 {
+    @wanted_distance = (@wanted_distance - 0.7 * factor.ln()).clamp(0.0, 1.0)
+  }
+}
 
 pub fn Camera.follow(edit self, breath: Point, seconds: F64) {
   away = breath - @focus

@@ -16,7 +16,7 @@ const ticks_of_trail = 18
 // What the breath drifts toward.
 pub type Aim = nowhere | pixel(Point) | place(Point) | heading(Point)
 
-pub type Request = aim(Aim) | click(Point) | pierce | switch_view
+pub type Request = aim(Aim) | let_go | click(Point) | pierce | switch_view | zoom(factor: F64)
 
 pub type Errand = drifting | going_to_pierce(end: Size) | awaiting_needle(lands_at: F64)
 
@@ -51,10 +51,12 @@ pub fn Game.light_in(self, chamber: u8) -> F64 {
 pub fn Game.handle(edit self, request: Request) {
   match request {
     :aim(aim) => @aim = aim
+    :let_go => @aim = if @target() is some(place) { :place(place) } else { :nowhere }
     :click(_) if @camera.is_pulled_back() => @camera.wanted_distance = 0.0
     :click(pixel) => @click(@frame().to_wheel(pixel))
     :pierce => if @dead_end_at_hand() is some(end) { @go_and_pierce(end) }
     :switch_view => @camera.wanted_distance = if @camera.is_pulled_back() { 0.0 } else { 1.0 }
+    :zoom(factor) => @camera.zoom(factor)
   }
 }
 
@@ -117,7 +119,7 @@ fn Game.call_needle(edit self) {
 
 // The breath rests while the whole window is being looked at.
 fn Game.target(self) -> Point? {
-  if @camera.is_pulled_back() { return none }
+  if not @camera.is_close() { return none }
   match @aim {
     :nowhere => none
     :pixel(pixel) => @frame().to_wheel(pixel)

@@ -6,6 +6,7 @@ import ./shapes { distance, points_along }
 import ./tracery { glass_radius, wall_width }
 
 const spot_spacing = 9.0
+const longest_hop = 26.0
 
 // A crack ends this far from the middle of a wall.
 const wall_clearance = wall_width / 2.0 + 5.0
@@ -93,12 +94,15 @@ fn Cracks.join(edit self, a: Size, b: Size) {
   @spots[b].cracks.push(a)
 }
 
-// A hollow is open air, so a breath can cross it in any direction.
+// A hollow is open air, so a breath can cross it in any direction. It does so in short hops, since
+// it only turns or stops at a spot.
 fn Cracks.join_across_hollow(edit self) {
   for b in 0..@spots.size {
     if not @spots[b].is_in_hollow { continue }
     for a in 0..b {
-      if @spots[a].is_in_hollow { @join(a, b) }
+      if @spots[a].is_in_hollow and distance(@spots[a].at, @spots[b].at) < longest_hop {
+        @join(a, b)
+      }
     }
   }
 }

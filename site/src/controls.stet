@@ -1,0 +1,89 @@
+// Turns the mouse, fingers and held keys into requests to the game.
+import vectors { vec2 }
+import extra/gestures
+import ./rules/grid { Point }
+import ./session
+
+// Keys go by their places, so that W, A, S and D suit any layout.
+table heading_of(code: Str) -> Point? {
+  "ArrowUp" or "KeyW"    => vec2(0.0, -1.0)
+  "ArrowDown" or "KeyS"  => vec2(0.0, 1.0)
+  "ArrowLeft" or "KeyA"  => vec2(-1.0, 0.0)
+  "ArrowRight" or "KeyD" => vec2(1.0, 0.0)
+  else                   => none
+}
+
+var fingers = gestures.Pointers.new()
+var is_pinching = false
+var held_keys = Map<Text, Point>()
+
+fn aim_at(event: PointerEvent) {
+  if @held_keys.is_empty() { session.ask(:aim(:pixel(vec2(event.x, event.y)))) }
+}
+
+pub fn press(event: PointerEvent) {
+  if event.touch {
+    @fingers.press(event)
+    @is_pinching = @fingers.count() > 1
+    if @is_pinching { session.ask(:aim(:nowhere)) } else { aim_at(event) }
+  } else if event.button == 0 {
+    session.ask(:click(vec2(event.x, event.y)))
+  }
+}
+
+pub fn move(event: PointerEvent) {
+  motion = @fingers.move(event)
+  if event.touch and @is_pinching {
+    session.ask(:zoom(motion?.scale else 1.0))
+  } else {
+    aim_at(event)
+  }
+}
+
+pub fn lift(event: PointerEvent) {
+  if not event.touch { return }
+  session.ask(:let_go)
+  if @fingers.lift(event) { session.ask(:click(vec2(event.x, event.y))) }
+}
+
+pub fn cancel(event: PointerEvent) {
+  @fingers.cancel(event)
+  session.ask(:aim(:nowhere))
+}
+
+// A finger leaves whenever it's lifted, and the breath should still go to where it was.
+pub fn leave(event: PointerEvent) {
+  if not event.touch and @held_keys.is_empty() { session.ask(:aim(:nowhere)) }
+}
+
+pub fn scroll(event: PointerEvent) {
+  event.prevent_default()
+  session.ask(:zoom(gestures.wheel(event, always_zooms: true).scale))
+}
+
+pub fn key_down(event: KeyEvent) {
+  heading = heading_of(event.code) else return
+  if event.ctrl or event.meta or event.alt { return }
+  event.prevent_default()
+  @held_keys[event.code] = heading
+  follow_keys()
+}
+
+pub fn key_up(event: KeyEvent) {
+  if @held_keys.swap_remove(event.code) is not none { follow_keys() }
+}
+
+fn follow_keys() {
+  var sum = vec2(0.0, 0.0)
+  for _, heading in @held_keys { sum += heading }
+  session.ask(:aim(:heading(sum)))
+}
+
+// A key that's let go in another window is never reported.
+task release_keys {
+  loop {
+    await Window.wait_for(["blur"])
+    @held_keys.clear()
+    follow_keys()
+  }
+}

@@ -1,0 +1,45 @@
+import test_tabs { wait }
+import ./visit { canvas, drift_in, is_breath }
+
+with test_tabs
+
+test "a held key moves the breath until it's let go" {
+  set_time_limit(2m)
+  tab = drift_in()
+  expect is_breath(tab.color_at(canvas, 640.0, 400.0))
+  tab.key_down("up")
+  wait(500ms)
+  tab.key_up("up")
+  wait(2s)
+  expect [360.0, 350.0, 340.0].any(y => is_breath(tab.color_at(canvas, 640.0, y)))
+}
+
+test "a tap sends the breath to that place, and an interrupted touch stops it" {
+  set_time_limit(2m)
+  tab = drift_in()
+  tab.finger_down(canvas, 640.0, 700.0)
+  tab.cancel_touch()
+  wait(2s)
+
+  // The finger was down for a frame, which is time for one short hop.
+  expect [400.0, 412.0, 424.0, 436.0].any(y => is_breath(tab.color_at(canvas, 640.0, y)))
+  tab.finger_down(canvas, 640.0, 330.0)
+  tab.finger_up()
+  wait(2s)
+  expect is_breath(tab.color_at(canvas, 640.0, 330.0))
+}
+
+test "a pinch pulls back without moving the breath, and the wheel goes in again" {
+  set_time_limit(2m)
+  tab = drift_in()
+  tab.finger_down(canvas, 640.0, 400.0)
+  tab.finger_down(canvas, 1240.0, 400.0, finger: 2)
+  tab.finger_move(canvas, 740.0, 400.0, finger: 2)
+  tab.finger_up()
+  tab.finger_up(finger: 2)
+  wait(500ms)
+  expect tab.is_visible("Drift in")
+  for _ in 0..8 { tab.scroll_by(canvas, 0.0, -200.0) }
+  wait(2s)
+  expect tab.is_visible("Pull back") and is_breath(tab.color_at(canvas, 640.0, 400.0))
+}
