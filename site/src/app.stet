@@ -1,3 +1,5 @@
+// The words and buttons that lie over the canvas.
+import icons { Icon }
 import ./controls
 import ./session
 import ./stage { Stage }
@@ -5,10 +7,55 @@ import ./stage { Stage }
 view Page() {
   <main class="dark" on.keydown={controls.key_down(event)} on.keyup={controls.key_up(event)}>
     <Stage/>
-    <nav>
-      <button on.click={session.ask(:switch_view)}>
-        if session.latest.is_pulled_back { "Drift in" } else { "Pull back" }
-      </button>
-    </nav>
+    if session.latest.hint == :welcome {
+      <Welcome/>
+    } else {
+      <Heading/>
+      <Toolbar/>
+    }
+    <p class="hint" class.silent={session.latest.hint.words.is_empty()} role="status">
+      {session.latest.hint.words}
+    </p>
   </main>
+}
+
+// The canvas takes the focus, so that Space calls the needle and doesn't press the button again.
+fn switch_view() {
+  session.ask(:switch_view)
+  Window.focus("stage")
+}
+
+view Welcome() {
+  <section class="welcome">
+    <h1>"A Window of " <em>"Blue Cheese"</em></h1>
+    <p>
+      "You are a breath of air inside a wheel of cheese. Wherever you drift, the blue wakes, and your wander ripens into the veins of a rose window."
+    </p>
+    <button class="primary" autofocus on.click={switch_view()}>
+      <Icon name={icons.wind}/>"Drift in"
+    </button>
+  </section>
+}
+
+view Heading() {
+  <header class="plaque">
+    <h1>"A Window of Blue Cheese"</h1>
+    <p>
+      "Wheel {session.wheel_number} · {session.latest.open_count} of {session.latest.chamber_count} chambers open"
+    </p>
+  </header>
+}
+
+view Toolbar() {
+  <div class="toolbar plaque">
+    <button class="primary" on.click={switch_view()}>
+      if session.latest.is_pulled_back {
+        <Icon name={icons.wind}/>
+        "Drift in"
+      } else {
+        <Icon name={icons.zoom_out}/>
+        "Pull back"
+      }
+    </button>
+  </div>
 }

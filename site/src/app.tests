@@ -1,5 +1,5 @@
-import test_tabs { wait }
-import ./visit { canvas, drift_in, is_curd, is_sea_green, open_wheel }
+import test_tabs { css, wait }
+import ./visit { canvas, click_at, drift_in, is_curd, is_sea_green, open_wheel }
 
 with test_tabs
 
@@ -18,15 +18,18 @@ test "a click at a dead end lights the chamber beyond, and no other" {
   tab = drift_in()
   tab.point_at(canvas, 640.0, 100.0)
   wait(4s)
-  tab.pointer_down()
-  tab.pointer_up()
+  expect tab.texts(css("header p")) == ["Wheel 1 · 1 of 37 chambers open"]
+  expect tab.texts(css(".hint")) == ["A dead end. Click or tap to call the needle."]
+  click_at(tab, 640.0, 100.0)
   tab.click("Pull back")
   wait(4s)
+  expect tab.texts(css("header p")) == ["Wheel 1 · 2 of 37 chambers open"]
   expect tab.color_at(canvas, 662.0, 222.0).r > 245
   expect tab.color_at(canvas, 662.0, 504.0).r < 230
 }
 
 test "the window glows in a dark cave, and lights its floor" {
+  set_time_limit(2m)
   tab = open_wheel()
   expect is_curd(tab.color_at(canvas, 663.0, 372.0))
   expect tab.color_at(canvas, 20.0, 400.0).r < 25

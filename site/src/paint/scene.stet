@@ -9,6 +9,7 @@ import ./bloom { paint_bloom }
 import ./brushes { Pen, fill, look_through }
 import ./cave { darkness, draw_cave, new_cave }
 import ./glass { Glass }
+import ./glints { paint_glints, paint_ripple }
 import ./piercing { paint_bore, paint_needle }
 import ./radiance { Radiance }
 import ./shaft { new_beam, paint_shaft }
@@ -58,8 +59,20 @@ pub fn Scene.paint(edit self, pen: Pen, game: Game, frame: Frame, tile_budget: I
   glow = ease(0.6 * rind_radius, rind_radius, min(half_view.x, half_view.y))
   if glow > 0.0 { @radiance.paint(pen, frame, glow) }
 
+  paint_signs(pen, game, frame)
   paint_wisp(pen, game.breath.at, game.trail, game.seconds)
   for needle in game.needles { paint_needle(pen, needle, game.seconds) }
+}
+
+// Shows where to pierce, and from far off, where the breath is.
+fn paint_signs(pen: Pen, game: Game, frame: Frame) {
+  wander = game.cheese.wander
+  paint_glints(pen, wander, frame, game.seconds)
+  if not game.camera.is_close() {
+    paint_ripple(pen, game.breath.at, 26.0 / frame.scale, "white", game.seconds)
+  } else if game.errand is :drifting and game.dead_end_at_hand() is some(end) {
+    paint_ripple(pen, wander.place_of(end), 40.0, "#ffd976", game.seconds)
+  }
 }
 
 // Tufts are too fine to make out from far off.

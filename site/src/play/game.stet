@@ -29,6 +29,9 @@ pub type Game {
   pub readonly errand: Errand = :drifting,
   pub readonly needles: List<Needle> = [],
   pub readonly seconds: F64 = 0.0,
+  pub readonly has_begun: Bool = false,
+  // When the needle was last asked for with no dead end at hand.
+  pub readonly missed_at: F64? = none,
   pub readonly camera: Camera = Camera {},
   aim: Aim = :nowhere,
   pub screen: Point,
@@ -54,7 +57,11 @@ pub fn Game.handle(edit self, request: Request) {
     :let_go => @aim = if @target() is some(place) { :place(place) } else { :nowhere }
     :click(_) if @camera.is_pulled_back() => @camera.wanted_distance = 0.0
     :click(pixel) => @click(@frame().to_wheel(pixel))
-    :pierce => if @dead_end_at_hand() is some(end) { @go_and_pierce(end) }
+    :pierce => if @dead_end_at_hand() is some(end) {
+      @go_and_pierce(end)
+    } else {
+      @missed_at = @seconds
+    }
     :switch_view => @camera.wanted_distance = if @camera.is_pulled_back() { 0.0 } else { 1.0 }
     :zoom(factor) => @camera.zoom(factor)
   }
@@ -66,9 +73,13 @@ pub fn Game.dead_end_at_hand(self) -> Size? { dead_end_near(@cheese.wander, @che
 // that draws the breath away from a dead end doesn't, since that's how a finger says where to go.
 fn Game.click(edit self, place: Point) {
   wander = @cheese.wander
-  end = dead_end_near(wander, route_toward(wander, place).last() else wander.at) else return
-  if @dead_end_at_hand() == end or distance(place, wander.place_of(end)) < 2.0 * dead_end_reach {
+  goal = route_toward(wander, place).last() else wander.at
+  if dead_end_near(wander, goal) is some(end)
+      and (@dead_end_at_hand() == end
+        or distance(place, wander.place_of(end)) < 2.0 * dead_end_reach) {
     @go_and_pierce(end)
+  } else if goal == wander.at {
+    @missed_at = @seconds
   }
 }
 
@@ -79,6 +90,7 @@ fn Game.go_and_pierce(edit self, end: Size) {
 // The mold grows in ticks of its own, so that its pace is the same at any frame rate.
 pub fn Game.advance(edit self, seconds: F64, after_tick: fn(Mold)) {
   @seconds += seconds
+  if not @camera.is_pulled_back() { @has_begun = true }
   @move_breath(seconds)
   @camera.follow(@breath.at, seconds)
   while F64(@cheese.mold.now + 1) * seconds_a_tick <= @seconds {
