@@ -43,7 +43,7 @@ pub fn move(event: PointerEvent) {
 pub fn lift(event: PointerEvent) {
   if not event.touch { return }
   session.ask(:let_go)
-  if @fingers.lift(event) { session.ask(:click(vec2(event.x, event.y))) }
+  if @fingers.lift(event) { session.ask(:tap(vec2(event.x, event.y))) }
 }
 
 pub fn cancel(event: PointerEvent) {

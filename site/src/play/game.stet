@@ -16,7 +16,14 @@ const ticks_of_trail = 18
 // What the breath drifts toward.
 pub type Aim = nowhere | pixel(Point) | place(Point) | heading(Point)
 
-pub type Request = aim(Aim) | let_go | click(Point) | pierce | switch_view | zoom(factor: F64)
+pub type Request =
+  | aim(Aim)
+  | let_go
+  | click(Point)
+  | tap(Point)
+  | pierce
+  | switch_view
+  | zoom(factor: F64)
 
 pub type Errand = drifting | going_to_pierce(end: Size) | awaiting_needle(lands_at: F64)
 
@@ -38,9 +45,9 @@ pub type Game {
 }
 
 pub fn Game.new(number: WheelNumber, screen: Point) -> Game {
-  made = Wheel(number)
-  set = cheese_of(made) else panic("wheel {number} has a spot outside its chamber")
-  Game { breath: Breath { at: set.wander.spot().at }, wheel: made, cheese: set, screen }
+  wheel = Wheel(number)
+  cheese = cheese_of(wheel) else panic("wheel {number} has a spot outside its chamber")
+  Game { breath: Breath { at: cheese.wander.spot().at }, wheel, cheese, screen }
 }
 
 pub fn Game.frame(self) -> Frame { @camera.frame(@screen) }
@@ -55,13 +62,10 @@ pub fn Game.handle(edit self, request: Request) {
   match request {
     :aim(aim) => @aim = aim
     :let_go => @aim = if @target() is some(place) { :place(place) } else { :nowhere }
-    :click(_) if @camera.is_pulled_back() => @camera.wanted_distance = 0.0
-    :click(pixel) => @click(@frame().to_wheel(pixel))
-    :pierce => if @dead_end_at_hand() is some(end) {
-      @go_and_pierce(end)
-    } else {
-      @missed_at = @seconds
-    }
+    :click(_) | :tap(_) if @camera.is_pulled_back() => @camera.wanted_distance = 0.0
+    :click(_) if @dead_end_at_hand() is not none => @pierce_here()
+    :click(pixel) | :tap(pixel) => @pierce_toward(@frame().to_wheel(pixel))
+    :pierce => @pierce_here()
     :switch_view => @camera.wanted_distance = if @camera.is_pulled_back() { 0.0 } else { 1.0 }
     :zoom(factor) => @camera.zoom(factor)
   }
@@ -69,9 +73,13 @@ pub fn Game.handle(edit self, request: Request) {
 
 pub fn Game.dead_end_at_hand(self) -> Size? { dead_end_near(@cheese.wander, @cheese.wander.at) }
 
-// A click pierces the dead end that the breath is at, or else the one that was clicked. A click
-// that draws the breath away from a dead end doesn't, since that's how a finger says where to go.
-fn Game.click(edit self, place: Point) {
+fn Game.pierce_here(edit self) {
+  if @dead_end_at_hand() is some(end) { @go_and_pierce(end) } else { @missed_at = @seconds }
+}
+
+// Pierces the dead end that the breath is at, or the one that was pressed. A press that draws the
+// breath away from a dead end doesn't, since that's how a finger says where to go.
+fn Game.pierce_toward(edit self, place: Point) {
   wander = @cheese.wander
   goal = route_toward(wander, place).last() else wander.at
   if dead_end_near(wander, goal) is some(end)

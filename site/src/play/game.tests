@@ -100,11 +100,14 @@ test "a click away from any dead end pierces nothing" {
   expect game.needles.is_empty()
 }
 
-test "a click that draws the breath back from a dead end pierces nothing" {
+test "at a dead end any click pierces, but not a tap that draws the breath back" {
   var game = at_top_of_heart()
-  game.handle(:click(vec2(640.0, 600.0)))
+  game.handle(:tap(vec2(640.0, 600.0)))
   game.wait(4)
   expect game.needles.is_empty()
+  game.handle(:click(vec2(640.0, 600.0)))
+  game.wait(1)
+  expect game.needles.size == 1
 }
 
 test "a click on a dead end that's further off sends the breath to pierce it" {
