@@ -1,12 +1,23 @@
 // The words and buttons that lie over the canvas.
 import icons { Icon }
+import widgets/dialog
+import widgets/toasts
+import widgets/tooltips
 import ./controls
 import ./session
 import ./stage { Stage }
+import ./toolbar { Help, Toolbar }
 
 view Page() {
-  <main class="dark" on.keydown={controls.key_down(event)} on.keyup={controls.key_up(event)}>
-    <Stage/>
+  <main
+    class="dark"
+    on.keydown={
+      controls.key_down(event)
+      toolbar.key_down(event)
+    }
+    on.keyup={controls.key_up(event)}
+  >
+    <Stage key={session.wheel_number}/>
     if session.latest.hint == :welcome {
       <Welcome/>
     } else {
@@ -16,13 +27,11 @@ view Page() {
     <p class="hint" class.silent={session.latest.hint.words.is_empty()} role="status">
       {session.latest.hint.words}
     </p>
+    <Help/>
+    <dialog.ConfirmDialog/>
+    <toasts.ToastList/>
+    <tooltips.Tooltips/>
   </main>
-}
-
-// The canvas takes the focus, so that Space calls the needle and doesn't press the button again.
-fn switch_view() {
-  session.ask(:switch_view)
-  Window.focus("stage")
 }
 
 view Welcome() {
@@ -31,7 +40,7 @@ view Welcome() {
     <p>
       "You are a breath of air inside a wheel of cheese. Wherever you drift, the blue wakes, and your wander ripens into the veins of a rose window."
     </p>
-    <button class="primary" autofocus on.click={switch_view()}>
+    <button class="primary" autofocus on.click={session.switch_view()}>
       <Icon name={icons.wind}/>"Drift in"
     </button>
   </section>
@@ -44,18 +53,4 @@ view Heading() {
       "Wheel {session.wheel_number} · {session.latest.open_count} of {session.latest.chamber_count} chambers open"
     </p>
   </header>
-}
-
-view Toolbar() {
-  <div class="toolbar plaque">
-    <button class="primary" on.click={switch_view()}>
-      if session.latest.is_pulled_back {
-        <Icon name={icons.wind}/>
-        "Drift in"
-      } else {
-        <Icon name={icons.zoom_out}/>
-        "Pull back"
-      }
-    </button>
-  </div>
 }

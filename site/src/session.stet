@@ -8,6 +8,7 @@ import ./wheel/wheel { WheelNumber, wheel_count }
 pub var wheel_number = first_number()
 pub var latest = Status {}
 var requests: List<Request> = []
+var wants_picture = false
 
 fn first_number() -> WheelNumber {
   WheelNumber.of(router.query("wheel")?.to_int() else 0) else (1 + Random.below(wheel_count))
@@ -19,4 +20,29 @@ pub fn take_requests() -> List<Request> { replace(edit @requests, []) }
 
 pub fn report(status: Status) {
   if status != @latest { @latest = status }
+}
+
+// The canvas takes the focus, so that Space calls the needle and doesn't press a button again.
+pub fn switch_view() {
+  ask(:switch_view)
+  Window.focus("stage")
+}
+
+pub fn ask_for_picture() { @wants_picture = true }
+
+pub fn take_wish_for_picture() -> Bool { replace(edit @wants_picture, false) }
+
+// Picks any wheel but this one.
+pub fn change_wheel() {
+  @wheel_number = 1 + (@wheel_number + Random.below(wheel_count - 1)) % wheel_count
+  @latest = Status {}
+  @requests = []
+  router.replace("?wheel={@wheel_number}")
+}
+
+// A wander isn't saved, so a reload would lose it.
+task guard_the_wander {
+  run while @latest.open_count > 1
+
+  await router.ask_before_leaving("Leave this cheese? Its blue will be lost.")
 }

@@ -1,6 +1,7 @@
 // The canvas, its frames, and the pointer on it.
 import browser
 import vectors { vec2 }
+import widgets/toasts
 import ./controls
 import ./paint/scene { Scene }
 import ./play/game { Game }
@@ -21,7 +22,8 @@ fn animate(canvas: HTMLCanvasElement) {
   loop {
     game.screen = screen_size()
     fit(canvas, game.screen)
-    scene.paint(pen, game, game.frame())
+    scene.paint(pen, game)
+    if session.take_wish_for_picture() { download(scene.portrait(game), game.wheel.number) }
     session.report(status_of(game))
 
     now = await Window.next_frame()
@@ -31,6 +33,17 @@ fn animate(canvas: HTMLCanvasElement) {
       mold => scene.stain.note_growth(mold),
     )
     last_frame = now
+  }
+}
+
+action download(picture: HTMLCanvasElement, wheel_number: Int) {
+  skip if running
+
+  if await picture.blob("image/png") is some(png) {
+    Files.download(File([png], "blue-cheese-{wheel_number}.png"))
+    toasts.show("Here's a picture of your whole window.")
+  } else {
+    toasts.show("This browser couldn't make the picture.", kind: :error)
   }
 }
 
@@ -54,7 +67,7 @@ pub view Stage() {
     id="stage"
     role="application"
     tabindex="0"
-    aria-label="The cheese"
+    aria-label="The cheese. The arrow keys drift, and Space pierces a dead end."
     on.mount={await animate(element)}
     on.pointerdown={controls.press(event)}
     on.pointermove={controls.move(event)}

@@ -1,12 +1,13 @@
-// Paints the cheese. The close view and the distant window both come from the one function here.
+// Paints the cheese. The close view and the distant window both come from `paint_cheese`.
 import browser
-import ../play/camera { Frame }
+import vectors { vec2 }
+import ../play/camera { Camera, Frame }
 import ../play/game { Game }
 import ../wheel/shapes { ease }
 import ../wheel/tracery { rind_radius }
 import ../wheel/wheel { Wheel }
 import ./bloom { paint_bloom }
-import ./brushes { Pen, fill, look_through }
+import ./brushes { Pen, fill, look_through, new_pen }
 import ./cave { darkness, draw_cave, new_cave }
 import ./glass { Glass }
 import ./glints { paint_glints, paint_ripple }
@@ -16,6 +17,8 @@ import ./shaft { new_beam, paint_shaft }
 import ./stain { Stain }
 import ./tiles { Layer }
 import ./wisp { paint_wisp }
+
+const portrait_pixels = 2400
 
 pub type Scene {
   glass: Glass,
@@ -39,7 +42,22 @@ pub fn Scene.new(wheel: Wheel) -> Scene {
   }
 }
 
-pub fn Scene.paint(edit self, pen: Pen, game: Game, frame: Frame, tile_budget: Int = 1) {
+pub fn Scene.paint(edit self, pen: Pen, game: Game) {
+  @paint_cheese(pen, game, game.frame())
+  paint_signs(pen, game, game.frame())
+  paint_wisp(pen, game.breath.at, game.trail, game.seconds)
+  for needle in game.needles { paint_needle(pen, needle, game.seconds) }
+}
+
+// The whole window by itself, to keep.
+pub fn Scene.portrait(edit self, game: Game) -> HTMLCanvasElement {
+  pen = new_pen(portrait_pixels, portrait_pixels)
+  frame = Camera {}.frame(vec2(1.0, 1.0) * F64(portrait_pixels))
+  @paint_cheese(pen, game, frame, tile_budget: Int.max_value())
+  pen.canvas
+}
+
+fn Scene.paint_cheese(edit self, pen: Pen, game: Game, frame: Frame, tile_budget: Int = 1) {
   pen.reset()
   pen.fill_style = darkness
   pen.fill_rect(0, 0, pen.canvas.width, pen.canvas.height)
@@ -58,10 +76,6 @@ pub fn Scene.paint(edit self, pen: Pen, game: Game, frame: Frame, tile_budget: I
   // The glow comes up as the last of the wheel comes into view.
   glow = ease(0.6 * rind_radius, rind_radius, min(half_view.x, half_view.y))
   if glow > 0.0 { @radiance.paint(pen, frame, glow) }
-
-  paint_signs(pen, game, frame)
-  paint_wisp(pen, game.breath.at, game.trail, game.seconds)
-  for needle in game.needles { paint_needle(pen, needle, game.seconds) }
 }
 
 // Shows where to pierce, and from far off, where the breath is.

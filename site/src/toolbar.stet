@@ -1,0 +1,90 @@
+// The buttons, their keys, and the help.
+import icons { Icon }
+import widgets/dialog
+import widgets/shortcuts { Command }
+import ./session
+
+type Choice = pierce | switch_view | save_picture | new_wheel | help
+
+const commands: List<Command<Choice>> = [
+  Command { id: :pierce, label: "Pierce a dead end", keys: "p" },
+  Command { id: :switch_view, label: "Pull back, or drift in", keys: "z" },
+  Command { id: :save_picture, label: "Keep a picture", keys: "k" },
+  Command { id: :new_wheel, label: "Start a new wheel", keys: "n" },
+  Command { id: :help, label: "Show this help", keys: "?" },
+]
+
+var listener = shortcuts.Listener()
+var shows_help = false
+
+pub fn key_down(event: KeyEvent) {
+  if @listener.press(event, commands) is some(choice) and not event.repeat { choose(choice) }
+}
+
+fn choose(choice: Choice) {
+  match choice {
+    :pierce => session.ask(:pierce)
+    :switch_view => session.switch_view()
+    :save_picture => session.ask_for_picture()
+    :new_wheel => start_new_wheel()
+    :help => @shows_help = true
+  }
+}
+
+action start_new_wheel() {
+  skip if running
+
+  detail = "This one and all its blue will be gone. You may want to keep a picture first."
+  if await dialog.confirm(
+    "Start a new wheel?",
+    detail: detail,
+    accept: "Start a new wheel",
+    decline: "Stay in this one",
+  ) {
+    session.change_wheel()
+  }
+}
+
+pub view Toolbar() {
+  <div class="toolbar plaque">
+    <button
+      class="primary"
+      data-tip="Or scroll, or pinch"
+      data-tip-keys="Z"
+      on.click={choose(:switch_view)}
+    >
+      if session.latest.is_pulled_back {
+        <Icon name={icons.wind}/>
+        "Drift in"
+      } else {
+        <Icon name={icons.zoom_out}/>
+        "Pull back"
+      }
+    </button>
+    <Tool choice={:save_picture} label="Keep a picture"><Icon name={icons.camera}/></Tool>
+    <Tool choice={:new_wheel} label="New wheel"><Icon name={icons.rotate_ccw}/></Tool>
+    <Tool choice={:help} label="Help"><Icon name={icons.info}/></Tool>
+  </div>
+}
+
+view Tool(choice: Choice, label: Str, children: view()) {
+  <button class="ghost icon" aria-label={label} data-tip={label} on.click={choose(choice)}>
+    children()
+  </button>
+}
+
+pub view Help() {
+  if @shows_help {
+    <dialog.Dialog aria-label="How to wander" on.close={@shows_help = false}>
+      <h2>"How to wander"</h2>
+      <p>
+        "You drift toward the pointer or your finger, or by the arrow keys. Blue wakes behind you as sea green, and deepens to cobalt in about a minute. Linger in a hollow to make it bloom."
+      </p>
+      <p>
+        "Dim chambers are sealed. Drift to a glint of gold at a dead end, and click, tap or press Space. The needle will open the chamber beyond."
+      </p>
+      <shortcuts.Sheet commands={commands}/>
+      <footer><button on.click={@shows_help = false}>"Close"</button></footer>
+    </dialog.Dialog>
+  }
+}

@@ -1,0 +1,52 @@
+import test_tabs { becomes_true, css, wait }
+import ./visit { canvas, drift_in, is_curd, is_sea_green, open_wheel }
+
+with test_tabs
+
+test "a picture of the window can be kept" {
+  set_time_limit(2m)
+  tab = drift_in()
+  tab.click("Keep a picture")
+  expect becomes_true(10s, () => not tab.downloads().is_empty())
+  [picture] = tab.downloads() else panic("there's one picture")
+  expect picture.name == "blue-cheese-1.png"
+  expect picture.body.be32(16) == 2400 and picture.body.size > 1_000_000
+}
+
+test "a new wheel has no blue, and comes only when that's confirmed" {
+  set_time_limit(2m)
+  tab = open_wheel()
+  wait(5s)
+  tab.press("n")
+  tab.click("Stay in this one")
+  wait(500ms)
+  expect tab.address() == "/?wheel=1" and is_sea_green(tab.color_at(canvas, 649.0, 368.0))
+  tab.press("n")
+  tab.click("Start a new wheel")
+  wait(500ms)
+  color = tab.color_at(canvas, 649.0, 368.0)
+  expect tab.address() != "/?wheel=1" and color.r >= color.g
+}
+
+test "it can be played by keys alone, and a key that's let go during the help isn't stuck" {
+  set_time_limit(2m)
+  tab = open_wheel()
+  tab.press("enter")
+  tab.key_down("up")
+  wait(5s)
+  tab.press("?")
+  expect tab.is_visible("How to wander")
+  tab.key_up("up")
+  tab.press("escape")
+  tab.press("space")
+  wait(5s)
+
+  // A stuck key would have carried the breath on to the next hollow or dead end.
+  expect tab.texts(css("header p")) == ["Wheel 1 · 2 of 37 chambers open"]
+  expect tab.count(css(".hint.silent")) == 1
+  tab.press("z")
+  wait(500ms)
+  expect tab.is_visible("Click or tap the window to drift back in.")
+  tab.reload()
+  expect tab.browser_messages() == ["Leave site?"]
+}
