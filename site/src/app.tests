@@ -35,3 +35,11 @@ test "the window glows in a dark cave, and lights its floor" {
   expect tab.color_at(canvas, 20.0, 400.0).r < 25
   expect tab.color_at(canvas, 560.0, 740.0).r > tab.color_at(canvas, 150.0, 740.0).r + 50
 }
+
+test "an address that names no wheel still opens one" {
+  set_time_limit(2m)
+  tab = open_wheel()
+  tab.visit(each("/", "/?wheel=1000", "/?wheel=brie"))
+  wait(500ms)
+  expect is_curd(tab.color_at(canvas, 663.0, 372.0))
+}

@@ -1,3 +1,4 @@
+import random { Rng }
 import vectors { vec2 }
 import ../wheel/shapes { distance, polar }
 
@@ -115,4 +116,34 @@ test "a click on a dead end that's further off sends the breath to pierce it" {
   game.handle(:click(above))
   game.wait(5)
   expect game.cheese.wander.open_chambers.has(1)
+}
+
+fn random_request(edit rng: Rng) -> Request {
+  pixel = vec2(1280.0 * rng.float(), 800.0 * rng.float())
+  match rng.below(12) {
+    0 | 1 => :aim(:pixel(pixel))
+    2 => :aim(:heading(pixel - screen_middle))
+    3 => :let_go
+    4 | 5 => :click(pixel)
+    6 | 7 => :tap(pixel)
+    8 | 9 => :pierce
+    10 => :zoom(3.0 * rng.float())
+    else => :switch_view
+  }
+}
+
+test "whatever is asked, the breath never leaps, and each needle makes one bore" {
+  set_time_limit(5m)
+  number = each(3, 4)
+  var game = close_game(number), rng = random.new(number)
+  for _ in 0..600 {
+    before = game.breath.at
+    if rng.chance(0.3) { game.handle(random_request(edit rng)) }
+    game.advance(0.1, _ => {})
+    expect distance(before, game.breath.at) <= 15.001
+    landed = game.needles.count(needle => needle.lands_at <= game.seconds)
+    expect game.cheese.wander.bores.size == landed
+  }
+
+  expect game.needles.size > 2
 }

@@ -1,0 +1,77 @@
+import test_tabs { BrowserTab, css, wait }
+import ./rules/grid { cell_at }
+import ./visit { canvas, drift_in, is_curd, open_wheel }
+import ./wheel/shapes { distance, polar }
+
+with test_tabs
+
+// Lets time pass on the page, and in a second game that says what the page should show.
+fn wait_with(edit model: Game, seconds: Int) {
+  wait(1s * seconds)
+  for _ in 0..4 * seconds {
+    model.advance(0.25, _ => {})
+  }
+}
+
+// Places on the heart's glass that are well inside the blue, or else well clear of it.
+fn places(model: Game, are_blue: Bool) -> List<Point> {
+  lattice = List.filled_by(29 * 19, i => vec2(F64(i % 29 - 14), F64(i / 29 - 16)) * 16.0)
+  lattice.filter(place => {
+    around = List.filled_by(8, i => place + polar(7.0, F64(i) * 0.785)) + [place]
+    vigors = around.map(point => model.cheese.mold.vigor[cell_at(point)])
+    vigors.all(vigor => if are_blue { vigor > 150 } else { vigor == 0 })
+      and model.wheel.chambers[0].depth_of(place) > 36.0
+      and model.wheel.maze.spots.all(
+        spot => distance(spot.at, place) > if spot.is_dead_end() { 60.0 } else { 18.0 }
+      )
+      and place.length() > 76.0
+  })
+}
+
+fn expect_to_show(tab: BrowserTab, model: Game) {
+  for is_blue in [true, false] {
+    expect places(model, is_blue).size >= 10
+    for place in places(model, is_blue) {
+      pixel = model.frame().to_screen(place)
+
+      // From far off, a ring is drawn round the breath.
+      if distance(pixel, model.frame().to_screen(model.breath.at)) < 30.0 { continue }
+      color = tab.color_at(canvas, pixel.x, pixel.y)
+      expect if is_blue { color.b > color.g + 40 and color.g > color.r } else { is_curd(color) }
+    }
+  }
+}
+
+test "the close view and the distant window both show cobalt just where the mold has ripened" {
+  set_time_limit(8m)
+  tab = drift_in()
+  var model = Game(1, vec2(1280.0, 800.0))
+  model.handle(:switch_view)
+  for _ in 0..10 {
+    model.advance(0.25, _ => {})
+  }
+
+  wait_with(edit model, 4)
+
+  tab.point_at(canvas, 900.0, 200.0)
+  model.handle(:aim(:pixel(vec2(900.0, 200.0))))
+  wait_with(edit model, 55)
+  expect_to_show(tab, model)
+
+  tab.press("z")
+  model.handle(:switch_view)
+  wait_with(edit model, 4)
+  expect_to_show(tab, model)
+}
+
+test "on a phone, the window and the buttons fit the screen" {
+  set_time_limit(2m)
+  tab = open_wheel()
+  tab.resize(360, 740, pixel_ratio: 2.0)
+  wait(500ms)
+  expect tab.color_at(canvas, 2.0, 350.0).r < 100 and is_curd(tab.color_at(canvas, 193.0, 355.0))
+  tab.click("Drift in")
+  wait(500ms)
+  (buttons, hint) = (tab.bounding_box(css(".toolbar")), tab.bounding_box(css(".hint")))
+  expect buttons.x > 0.0 and hint.x > 0.0 and not buttons.overlaps(hint)
+}
