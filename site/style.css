@@ -26,6 +26,8 @@ canvas {
   user-select: none;
 }
 
+dialog p { color: var(--dim-cream) }
+
 h1 { margin: 0; font-weight: 400; color: var(--cream) }
 
 .plaque, .hint { position: absolute; border-radius: 14px; background: #100c0ce0 }

@@ -11,7 +11,7 @@ const tuft_spacing = 8.5
 
 // The vigor at which a tuft appears, and at which it's fully grown.
 const sprouting_vigor = 300.0
-const grown_vigor = 2400.0
+const grown_vigor = 1900.0
 
 pub fn paint_bloom(pen: Pen, hollow: Hollow, mold: Mold, seconds: F64) {
   (stalks, spores) = (Path2D(), Path2D())

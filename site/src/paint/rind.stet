@@ -5,7 +5,7 @@ import random
 import ../play/camera { Frame }
 import ../wheel/shapes { origin, polar }
 import ../wheel/tracery { glass_radius, rind_radius }
-import ./brushes { Pen, circle, fill, path_of, stroke }
+import ./brushes { Pen, circle, fill, line, stroke }
 
 const width: F64 = rind_radius - glass_radius
 const mark_count = 300
@@ -28,8 +28,9 @@ pub fn paint_rind(pen: Pen, frame: Frame) {
 // A crease that the cheesecloth left, and a dusting of salt beside it.
 fn paint_cloth_mark(pen: Pen, angle: F64, seed: Int) {
   var rng = random.new(seed)
-  crease = [polar(glass_radius + width * 0.6 * rng.float(), angle), polar(rind_radius - 6.0, angle)]
-  stroke(pen, path_of(crease), "#20100630", 2.0 + 5.0 * rng.float())
+  crease =
+    line(polar(glass_radius + width * 0.6 * rng.float(), angle), polar(rind_radius - 6.0, angle))
+  stroke(pen, crease, "#20100630", 2.0 + 5.0 * rng.float())
   for _ in 0..10 {
     at = polar(glass_radius + width * (0.1 + 0.8 * rng.float()), angle + 0.03 * rng.float())
     color = if rng.chance(0.6) { "#f6e8c828" } else { "#1c0e0630" }

@@ -10,7 +10,7 @@ const lingering_air = 30
 
 // The most that lingering comes to.
 const most_air_in_crack = 1400
-const most_air_in_hollow = 3600
+const most_air_in_hollow = 3000
 
 pub type Cheese { pub readonly wander: Wander, pub readonly mold: Mold }
   claim is_set_in(@wander.maze, @mold.paste)

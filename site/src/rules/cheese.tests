@@ -38,8 +38,8 @@ test "lingering in a hollow blooms, up to a limit" {
   var cheese = small_cheese() else panic("it's a sound cheese")
   cheese.wait()
 
-  // Air of 3600 pays for 17 cells each way.
-  expect cheese.height_of_blue(0.0) == 35
+  // Air of 3000 pays for 14 cells each way.
+  expect cheese.height_of_blue(0.0) == 29
 }
 
 test "blue follows the breath through a wall, and doesn't go ahead of it" {

@@ -31,6 +31,7 @@ pub type Mold {
 }
   claim @vigor.size == cell_count and @woke_at.size == cell_count
   claim @is_growing.size == cell_count and @fed_by.size == cell_count
+  claim @now >= 0 and every tick in @woke_at { 0 <= tick <= @now }
   // Blue that has had no air touches stronger blue in the same chamber.
   claim every cell in 0..cell_count {
     if @vigor[cell] > 0 and not @air.has(cell) {
