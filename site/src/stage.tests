@@ -1,11 +1,21 @@
-import test_tabs { BrowserTab, css, wait }
+import test_tabs { BrowserTab, TestColor, css, wait }
 import ./rules/grid { cell_at }
 import ./visit { canvas, drift_in, is_curd, open_wheel }
 import ./wheel/shapes { distance, polar }
 
 with test_tabs
 
-// Lets time pass on the page, and in a second game that says what the page should show.
+// A second game, which says what the page should show.
+fn model_after_drifting_in() -> Game {
+  var model = Game(1, vec2(1280.0, 800.0))
+  model.handle(:switch_view)
+  for _ in 0..10 {
+    model.advance(0.25, _ => {})
+  }
+
+  model
+}
+
 fn wait_with(edit model: Game, seconds: Int) {
   wait(1s * seconds)
   for _ in 0..4 * seconds {
@@ -45,12 +55,7 @@ fn expect_to_show(tab: BrowserTab, model: Game) {
 test "the close view and the distant window both show cobalt just where the mold has ripened" {
   set_time_limit(8m)
   tab = drift_in()
-  var model = Game(1, vec2(1280.0, 800.0))
-  model.handle(:switch_view)
-  for _ in 0..10 {
-    model.advance(0.25, _ => {})
-  }
-
+  var model = model_after_drifting_in()
   wait_with(edit model, 4)
 
   tab.point_at(canvas, 900.0, 200.0)
@@ -74,4 +79,36 @@ test "on a phone, the window and the buttons fit the screen" {
   wait(500ms)
   (buttons, hint) = (tab.bounding_box(css(".toolbar")), tab.bounding_box(css(".hint")))
   expect buttons.x > 0.0 and hint.x > 0.0 and not buttons.overlaps(hint)
+}
+
+fn color_on(tab: BrowserTab, model: Game, place: Point) -> TestColor {
+  pixel = model.frame().to_screen(place)
+  tab.color_at(canvas, pixel.x, pixel.y)
+}
+
+test "a glint marks a dead end, where a steel needle comes, and leaves light and a bore" {
+  set_time_limit(5m)
+  tab = drift_in()
+  var model = model_after_drifting_in()
+  spots = copy model.wheel.maze.spots
+  end = spots.filter(spot => spot.chamber == 0).min_by(spot => spot.at.y) else panic("no spots")
+  expect color_on(tab, model, end.at) == TestColor { r: 255, g: 244, b: 192, a: 255 }
+  wall = end.at.mix(spots[end.beyond else panic("it's a dead end")].at, 0.47)
+
+  tab.key_down("up")
+  model.handle(:aim(:heading(vec2(0.0, -1.0))))
+  wait_with(edit model, 5)
+  tab.key_up("up")
+  model.handle(:aim(:nowhere))
+  expect color_on(tab, model, wall).r > color_on(tab, model, wall).b + 20
+
+  tab.press("p")
+  wait(1750ms)
+  steel = color_on(tab, model, wall)
+  expect steel.b >= steel.r > 150
+  wait(3s)
+  lit = color_on(tab, model, wall)
+  wait(12s)
+  bore = color_on(tab, model, wall)
+  expect bore.b > bore.r and lit.r > bore.r + 80
 }
