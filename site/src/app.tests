@@ -43,3 +43,12 @@ test "an address that names no wheel still opens one" {
   wait(500ms)
   expect is_curd(tab.color_at(canvas, 663.0, 372.0))
 }
+
+test "lingering in a hollow fills it with pale tufts" {
+  set_time_limit(2m)
+  tab = drift_in()
+  chord = List.filled_by(40, i => 600.0 + 2.0 * F64(i))
+  expect not chord.any(x => tab.color_at(canvas, x, 452.0).b > 170)
+  wait(9s)
+  expect chord.any(x => tab.color_at(canvas, x, 452.0).b > 170)
+}

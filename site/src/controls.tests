@@ -43,3 +43,12 @@ test "a pinch pulls back without moving the breath, and the wheel goes in again"
   wait(2s)
   expect tab.is_visible("Pull back") and is_breath(tab.color_at(canvas, 640.0, 400.0))
 }
+
+test "the breath stops when the pointer leaves for a button" {
+  set_time_limit(2m)
+  tab = drift_in()
+  tab.point_at(canvas, 1100.0, 100.0)
+  tab.hover("Pull back")
+  wait(4s)
+  expect tab.is_visible("Point, and you'll drift that way along the cracks.")
+}
