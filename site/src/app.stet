@@ -8,6 +8,9 @@ import ./session
 import ./stage { Stage }
 import ./toolbar { Help, Toolbar }
 
+// The page only moves to another wheel once the person has agreed to lose their blue.
+claim before session.change_wheel() { dialog.confirm returned true }
+
 view Page() {
   <main
     class="dark"

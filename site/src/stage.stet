@@ -16,6 +16,9 @@ const longest_frame_ms = 250.0
 const most_pixels = 4_200_000.0
 
 fn animate(canvas: HTMLCanvasElement) {
+  // One game lasts as long as the canvas does.
+  claim before Game.new(_, _) { not Game.new called }
+
   pen = canvas.get_context("2d", alpha: false) else return
   var game = Game(session.wheel_number, screen_size()), scene = Scene(game.wheel)
   var last_frame = await Window.next_frame()

@@ -1,5 +1,5 @@
 // Everything that moves, and what a person can ask of it. Nothing here knows about the page.
-import ../rules/cheese { Cheese }
+import ../rules/cheese { Cheese, has_only_aged }
 import ../rules/grid { Point }
 import ../rules/mold { Mold, ticks_a_second }
 import ../wheel/paste { cheese_of }
@@ -43,6 +43,10 @@ pub type Game {
   aim: Aim = :nowhere,
   pub screen: Point,
 }
+  // No request and no frame fades the blue, or swaps the cheese or its wheel for another.
+  claim every method {
+    has_only_aged(old @cheese, @cheese) and identical(@wheel, old @wheel)
+  }
 
 pub fn Game.new(number: WheelNumber, screen: Point) -> Game {
   wheel = Wheel(number)
@@ -59,6 +63,9 @@ pub fn Game.light_in(self, chamber: u8) -> F64 {
 }
 
 pub fn Game.handle(edit self, request: Request) {
+  // So changing the view leaves the cheese just as it was.
+  claim identical(@cheese, old @cheese)
+
   match request {
     :aim(aim) => @aim = aim
     :let_go => @aim = if @target() is some(place) { :place(place) } else { :nowhere }

@@ -2,7 +2,7 @@
 import ./grid { Cell, cell_at }
 import ./maze { Maze }
 import ./mold { Mold, Paste, has_not_faded }
-import ./wander { Wander }
+import ./wander { Wander, has_only_gone_on }
 
 // The air that a breath leaves at a spot in passing, and adds at each tick that it stays.
 const passing_air = 1000
@@ -18,6 +18,14 @@ pub type Cheese { pub readonly wander: Wander, pub readonly mold: Mold }
   claim every cell, _ in @mold.air {
     any spot in @wander.visited { cell_at(@wander.maze.spots[spot].at) == cell }
   }
+  claim every method { has_only_aged(old self, self) }
+
+// It's the same cheese, and it has lost none of its blue, its walk or its piercings.
+pub spec fn has_only_aged(before: Cheese, after: Cheese) -> Bool {
+  after.mold.paste == before.mold.paste
+    and has_not_faded(before.mold, after.mold)
+    and has_only_gone_on(before.wander, after.wander)
+}
 
 // Whether the maze and the paste agree on which chamber each spot is in.
 fn is_set_in(maze: Maze, paste: Paste) -> Bool {
@@ -30,7 +38,6 @@ pub fn Cheese.checked(take maze: Maze, take paste: Paste) -> Cheese? {
 }
 
 pub fn Cheese.step(edit self, to: Size) -> ignorable Bool {
-  claim has_not_faded(old @mold, @mold)
   claim if result {
     @wander.at == to and @mold.air.has(cell_at(@wander.spot().at))
   }
@@ -48,8 +55,6 @@ pub fn Cheese.pierce(edit self) -> ignorable Bool {
 
 // Lets one tick pass, with the breath where it is.
 pub fn Cheese.ripen(edit self) {
-  claim has_not_faded(old @mold, @mold)
-
   cell = cell_at(@wander.spot().at)
   most = if @wander.spot().is_in_hollow { most_air_in_hollow } else { most_air_in_crack }
   so_far = Int(@mold.air.get(cell) else passing_air)

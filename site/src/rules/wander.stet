@@ -22,6 +22,15 @@ pub type Wander {
       and beyond < @maze.spots.size
       and @open_chambers.has(@maze.spots[beyond].chamber)
   }
+  claim every method { has_only_gone_on(old self, self) }
+
+// It's in the same maze, no spot has been forgotten, and no bore or chamber has closed.
+pub spec fn has_only_gone_on(before: Wander, after: Wander) -> Bool {
+  identical(after.maze, before.maze)
+    and every spot in before.visited { after.visited.has(spot) }
+    and every end, beyond in before.bores { after.bores.get(end) == beyond }
+    and every chamber in before.open_chambers { after.open_chambers.has(chamber) }
+}
 
 pub fn Wander.new(take maze: Maze) -> Wander {
   claim identical(result.maze, old maze)
