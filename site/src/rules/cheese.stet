@@ -18,6 +18,8 @@ pub type Cheese { pub readonly wander: Wander, pub readonly mold: Mold }
   claim every cell, _ in @mold.air {
     any spot in @wander.visited { cell_at(@wander.maze.spots[spot].at) == cell }
   }
+  // And there's some everywhere that it has been.
+  claim every spot in @wander.visited { @mold.air_at(cell_at(@wander.maze.spots[spot].at)) > 0 }
   claim every method { has_only_aged(old self, self) }
 
 // It's the same cheese, and it has lost none of its blue, its walk or its piercings.
@@ -33,14 +35,27 @@ fn is_set_in(maze: Maze, paste: Paste) -> Bool {
 }
 
 pub fn Cheese.checked(take maze: Maze, take paste: Paste) -> Cheese? {
+  claim (result is not none) == is_set_in(maze, paste)
+  claim if result is some(cheese) { identical(cheese.wander.maze, old maze) }
+
   if not is_set_in(maze, paste) { return none }
-  Cheese { wander: Wander(maze), mold: Mold(paste) }
+  wander = Wander(maze)
+  var mold = Mold(paste)
+  mold.give_air(cell_at(wander.spot().at), passing_air)
+  Cheese { wander, mold }
 }
 
 pub fn Cheese.step(edit self, to: Size) -> ignorable Bool {
+  claim result == old @wander.can_pass(@wander.at, to)
   claim if result {
     @wander.at == to and @mold.air.has(cell_at(@wander.spot().at))
+  } else {
+    identical(self, old self)
   }
+
+  // It visits no spot on the way, and opens nothing.
+  claim every spot in @wander.visited { spot == to or (old @wander.visited).has(spot) }
+  claim identical(@wander.open_chambers, old @wander.open_chambers)
 
   if not @wander.step(to) { return false }
   @mold.give_air(cell_at(@wander.spot().at), passing_air)
@@ -48,17 +63,23 @@ pub fn Cheese.step(edit self, to: Size) -> ignorable Bool {
 }
 
 pub fn Cheese.pierce(edit self) -> ignorable Bool {
+  claim result == old @wander.can_pierce(@wander.at)
+  claim if not result { identical(self, old self) }
+  claim if @wander.spot().beyond is some(beyond) { @wander.can_pass(@wander.at, beyond) }
   claim identical(@mold, old @mold)
+  claim @wander.at == old @wander.at and identical(@wander.visited, old @wander.visited)
 
   @wander.pierce()
 }
 
 // Lets one tick pass, with the breath where it is.
 pub fn Cheese.ripen(edit self) {
+  claim identical(@wander, old @wander) and @mold.now == old @mold.now + 1
+  claim every spot in @wander.visited { @mold.is_blue(cell_at(@wander.maze.spots[spot].at)) }
+
   cell = cell_at(@wander.spot().at)
   most = if @wander.spot().is_in_hollow { most_air_in_hollow } else { most_air_in_crack }
-  so_far = Int(@mold.air.get(cell) else passing_air)
-  @mold.give_air(cell, u16(min(so_far + lingering_air, most)))
+  @mold.give_air(cell, u16(min(Int(@mold.air_at(cell)) + lingering_air, most)))
   @mold.grow()
 }
 
@@ -77,4 +98,38 @@ pub proof fn sealed_chambers_have_no_blue(cheese: Cheese, cell: Cell) {
   claim cheese.wander.open_chambers.has(cheese.mold.paste.chambers[cell])
 
   blue_leads_back_to_the_walk(cheese, cell)
+}
+
+// The page never calls this. It's the proof that enough piercing gets a breath from wherever it is
+// to any spot at all, by the same two moves that the game makes.
+pub fn travel(edit cheese: Cheese, goal: Size) {
+  require goal < cheese.wander.maze.spots.size
+  claim identical(cheese.wander.maze, old cheese.wander.maze) and cheese.wander.at == goal
+  claim cheese.wander.open_chambers.has(cheese.wander.maze.spots[goal].chamber)
+  claim terminates
+  claim never panics
+
+  here = place_in_tour(cheese.wander.maze, cheese.wander.at)
+  follow_tour(edit cheese, here, cheese.wander.maze.tour.size - 1)
+  follow_tour(edit cheese, 0, place_in_tour(cheese.wander.maze, goal))
+}
+
+fn place_in_tour(maze: Maze, spot: Size) -> Size {
+  maze.tour.find(spot) else panic("the tour visits every spot")
+}
+
+fn follow_tour(edit cheese: Cheese, from: Size, to: Size) {
+  proved require from <= to < cheese.wander.maze.tour.size
+  proved require cheese.wander.at == cheese.wander.maze.tour[from]
+  claim identical(cheese.wander.maze, old cheese.wander.maze)
+  claim cheese.wander.at == cheese.wander.maze.tour[to]
+
+  for place in from..to {
+    invariant identical(cheese.wander.maze, old cheese.wander.maze)
+    invariant cheese.wander.at == cheese.wander.maze.tour[place]
+
+    next = cheese.wander.maze.tour[place + 1]
+    if not cheese.wander.can_pass(cheese.wander.at, next) { cheese.pierce() }
+    cheese.step(next)
+  }
 }

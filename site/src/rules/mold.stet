@@ -59,6 +59,8 @@ pub fn Mold.new(take paste: Paste) -> Mold {
 
 pub fn Mold.is_blue(self, cell: Cell) -> Bool { @vigor[cell] > 0 }
 
+pub fn Mold.air_at(self, cell: Cell) -> u16 { @air.get(cell) else 0 }
+
 // This runs from 0, for blue that has just woken, to `ticks_to_ripen`.
 pub fn Mold.ripeness(self, cell: Cell) -> Int {
   if @is_blue(cell) { (@now - @woke_at[cell]).clamp(0, ticks_to_ripen) } else { 0 }
@@ -83,13 +85,16 @@ pub fn Mold.give_air(edit self, cell: Cell, amount: u16) {
   claim has_not_faded(old self, self) and @paste == old @paste
   claim every other: Cell { @air.has(other) == (other == cell or (old @air).has(other)) }
 
-  @air[cell] = max(amount, @air.get(cell) else 0)
+  @air[cell] = max(amount, @air_at(cell))
 }
 
 // Lets one tick pass.
 pub fn Mold.grow(edit self) {
   claim has_not_faded(old self, self)
-  claim @air == old @air and @paste == old @paste
+  claim @air == old @air and @paste == old @paste and @now == old @now + 1
+  claim every cell: Cell {
+    if @air_at(cell) > 0 { @is_blue(cell) }
+  }
 
   @now += 1
   for cell in replace(edit @growing, []) {
@@ -97,7 +102,12 @@ pub fn Mold.grow(edit self) {
     @spread_from(cell)
   }
 
-  for cell in @air.keys() { @take_up_air(cell) }
+  aired = @air.keys()
+  for i, cell in aired {
+    invariant every done in aired[..i] { @air_at(done) == 0 or @is_blue(done) }
+
+    @take_up_air(cell)
+  }
 }
 
 // Blue wakes quickly, so that it's seen right behind the breath, and then slows to a creep.

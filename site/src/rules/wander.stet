@@ -50,8 +50,17 @@ pub fn Wander.can_pass(self, from: Size, to: Size) -> Bool {
 }
 
 pub fn Wander.exits(self, from: Size) -> List<Size> {
+  claim every to: Size { result.has(to) == @can_pass(from, to) }
+
   var exits = @maze.spots[from].cracks
   for end, beyond in @bores {
+    invariant every to: Size {
+      exits.has(to)
+        == (@maze.spots[from].cracks.has(to)
+          or (@bores.get(from) == to and not _rest.has(from))
+          or (@bores.get(to) == from and not _rest.has(to)))
+    }
+
     if end == from { exits.push(beyond) }
     if beyond == from { exits.push(end) }
   }
@@ -108,33 +117,4 @@ pub fn Wander.pierce(edit self) -> ignorable Bool {
   @bores[@at] = beyond
   @open_chambers.add(@maze.spots[beyond].chamber)
   true
-}
-
-// The page never calls this. It's the proof that enough piercing gets a breath from wherever it is
-// to any spot at all, by the same two moves that a person has.
-pub fn travel(edit wander: Wander, goal: Size) {
-  require goal < wander.maze.spots.size
-  claim wander.at == goal
-  claim terminates
-  claim never panics
-
-  follow_tour(edit wander, place_in_tour(wander.maze, wander.at), wander.maze.tour.size - 1)
-  follow_tour(edit wander, 0, place_in_tour(wander.maze, goal))
-}
-
-fn place_in_tour(maze: Maze, spot: Size) -> Size {
-  maze.tour.find(spot) else panic("the tour visits every spot")
-}
-
-fn follow_tour(edit wander: Wander, from: Size, to: Size) {
-  proved require from <= to < wander.maze.tour.size and wander.at == wander.maze.tour[from]
-  claim identical(wander.maze, old wander.maze) and wander.at == wander.maze.tour[to]
-
-  for place in from..to {
-    invariant identical(wander.maze, old wander.maze) and wander.at == wander.maze.tour[place]
-
-    next = wander.maze.tour[place + 1]
-    if not wander.can_pass(wander.at, next) { wander.pierce() }
-    wander.step(next)
-  }
 }

@@ -1,4 +1,4 @@
-import ./maze { row_of_three }
+import ./maze { row_of_three, way_to }
 
 fn new_wander() -> Wander {
   Wander(Maze.checked(row_of_three()) else panic("it's a sound maze"))
@@ -35,6 +35,10 @@ test "a spot's exits are just the steps that are allowed" (goals: List<Place>, f
       expect wander.exits(from).has(to) == wander.can_pass(from, to)
     }
 
-    travel(edit wander, goal)
+    way = way_to(wander.maze.spots, wander.at, spot => spot == goal) else panic("it's in reach")
+    for next in way {
+      if not wander.can_pass(wander.at, next) { wander.pierce() }
+      expect wander.step(next)
+    }
   }
 }
