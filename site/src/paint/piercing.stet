@@ -4,6 +4,7 @@ import vectors { vec2 }
 import ../play/game { Game }
 import ../play/needle { Needle }
 import ../rules/grid { cell_at }
+import ../wheel/bores { bore_width }
 import ../wheel/shapes { angle_of, ease, origin }
 import ./brushes { Pen, fill, glow, line, linear, path_of, stroke }
 import ./hues { color_of_blue }
@@ -13,7 +14,7 @@ pub fn paint_bore(pen: Pen, needle: Needle, game: Game) {
   if game.seconds < needle.lands_at { return }
   path = line(needle.bore_start, needle.tip)
   pen.line_cap = :butt
-  stroke(pen, path, "#14131a", 16.0)
+  stroke(pen, path, "#14131a", bore_width)
   stroke(pen, path, "#6e6a6c", 13.0)
   pen.line_cap = :round
   stroke(pen, path, "#1e1616", 10.0)

@@ -43,6 +43,7 @@ pub type Game {
   aim: Aim = :nowhere,
   pub screen: Point,
 }
+  claim identical(@cheese.wander.maze, @wheel.maze)
   // No request and no frame fades the blue, or swaps the cheese or its wheel for another.
   claim every method {
     has_only_aged(old @cheese, @cheese) and identical(@wheel, old @wheel)
