@@ -1,22 +1,24 @@
-// Makes every wheel that the page can show, and opens all of its chambers.
+// Makes every wheel that the page can show, looks at its bores, and plays it until all of its
+// chambers are open. A mouse and a finger take turns.
 //
 //     stet run slow/every_wheel.stet --release
-import ../site/src/rules/cheese { travel }
-import ../site/src/wheel/paste { cheese_of }
-import ../site/src/wheel/wheel { Wheel, wheel_count }
+import parallel
+import ../site/src/play/game { Game }
+import ../site/src/trials/player { Hand, open_every_chamber }
+import ../site/src/trials/trespass { has_bore_on_third_glass }
+import ../site/src/wheel/wheel { WheelNumber, wheel_count }
+
+fn fault_of(number: WheelNumber) -> Text? {
+  hand = Hand.all[number % 2]
+  var played = Game(number, hand.screen())
+  if has_bore_on_third_glass(played.wheel) { return "Wheel {number} has a stray bore." }
+  if not open_every_chamber(edit played, hand) { return "Wheel {number} stays partly sealed." }
+  none
+}
 
 fn main() -> u8 {
-  for number in 1..=wheel_count {
-    made = Wheel(number)
-    var cheese = cheese_of(made) else panic("wheel {number} has a spot outside its chamber")
-
-    // From the start to the start is the whole tour.
-    travel(edit cheese, 0)
-    if cheese.wander.open_chambers.size != made.chambers.size {
-      panic("wheel {number} stays partly sealed")
-    }
-  }
-
-  Console.print("All {wheel_count} wheels can be opened.")
-  0
+  faults = parallel.filled_by(wheel_count, i => fault_of(i + 1)).filter_map(fault => fault)
+  for fault in faults { Console.print(fault) }
+  Console.print("{wheel_count - faults.size} of {wheel_count} wheels are sound.")
+  if faults.is_empty() { 0 } else { 1 }
 }

@@ -1,4 +1,5 @@
-import ./shapes { distance, points_along }
+import ../trials/trespass { has_bore_on_third_glass }
+import ./shapes { distance }
 
 // The first designs of wheels 27 and 61 are unsound.
 test "a wheel is sound, and its spots lie along its cracks" {
@@ -22,15 +23,5 @@ test "a number always gives the same wheel" {
 
 // Each of these but the first once had a bore that cut the corner of a third chamber.
 test "a bore stays off the glass of every chamber but its own two" {
-  wheel = Wheel(each(1, 44, 153, 456, 853))
-  for end in wheel.maze.spots {
-    beyond = wheel.maze.spots[end.beyond else continue]
-    for number, chamber in wheel.chambers {
-      if number == end.chamber or number == beyond.chamber { continue }
-      if chamber.depth_of(end.at) < -distance(end.at, beyond.at) { continue }
-
-      // The glass begins 17 units inside an outline, and a bore reaches 8 to each side.
-      expect points_along(end.at, beyond.at, 1.0).all(point => chamber.depth_of(point) < 9.0)
-    }
-  }
+  expect not has_bore_on_third_glass(Wheel(each(1, 44, 153, 456, 853)))
 }
