@@ -3,7 +3,7 @@ import ../rules/cheese { Cheese, has_only_aged }
 import ../rules/grid { Point }
 import ../rules/mold { Mold, ticks_a_second }
 import ../wheel/paste { cheese_of }
-import ../wheel/shapes { distance }
+import ../wheel/shapes { distance, origin }
 import ../wheel/wheel { Wheel, WheelNumber }
 import ./breath { Breath }
 import ./camera { Camera, Frame }
@@ -41,6 +41,9 @@ pub type Game {
   pub readonly missed_at: F64? = none,
   pub readonly camera: Camera = Camera {},
   aim: Aim = :nowhere,
+  // The furthest that the breath has got along its heading. The target is measured from here, so
+  // that it holds still while the breath backs round a curd.
+  headway: Point = origin,
   pub screen: Point,
 }
   claim identical(@cheese.wander.maze, @wheel.maze)
@@ -68,7 +71,7 @@ pub fn Game.handle(edit self, request: Request) {
   claim identical(@cheese, old @cheese)
 
   match request {
-    :aim(aim) => @aim = aim
+    :aim(aim) => if aim != @aim { (@aim, @headway) = (aim, @breath.at) }
     :let_go => @aim = if @target() is some(place) { :place(place) } else { :nowhere }
     :click(_) | :tap(_) if @camera.is_pulled_back() => @camera.wanted_distance = 0.0
     :click(_) if @dead_end_at_hand() is not none => @pierce_here()
@@ -120,6 +123,10 @@ pub fn Game.advance(edit self, seconds: F64, after_tick: fn(Mold)) {
 fn Game.move_breath(edit self, seconds: F64) {
   match @errand {
     :drifting => {
+      if @aim is :heading(heading) and (@breath.at - @headway).dot(heading) > 0.0 {
+        @headway = @breath.at
+      }
+
       target = @target()
       @breath.drift(edit @cheese, seconds, walk => route_toward(walk, try target).first())
     }
@@ -152,6 +159,6 @@ fn Game.target(self) -> Point? {
     :nowhere => none
     :pixel(pixel) => @frame().to_wheel(pixel)
     :place(place) => place
-    :heading(heading) => @breath.at + (try heading.normalize()) * 110.0
+    :heading(heading) => @headway + (try heading.normalize()) * 110.0
   }
 }

@@ -1,5 +1,6 @@
 import random { Rng }
 import vectors { vec2 }
+import ../rules/cheese { travel }
 import ../wheel/shapes { distance, polar }
 
 const screen_middle: Point = vec2(640.0, 400.0)
@@ -36,6 +37,21 @@ test "it stops under a pointer that's near" {
   game.aim = :pixel(screen_middle + vec2(0.0, -70.0))
   game.wait(3)
   expect distance(game.frame().to_screen(game.breath.at), vec2(640.0, 330.0)) < 15.0
+}
+
+// At each of these spots the best way ahead begins with a step back.
+test "a held key doesn't leave the breath shuttling between two spots" {
+  (number, spot, heading) = each((1, 716, vec2(0.0, -1.0)), (4, 112, vec2(0.0, 1.0)))
+  var game = close_game(number)
+  travel(edit game.cheese, spot)
+  game.breath = Breath { at: game.cheese.wander.spot().at }
+  for _ in 0..30 * 60 {
+    // A key that's held repeats.
+    game.handle(:aim(:heading(heading)))
+    game.move_breath(1.0 / 60.0)
+  }
+
+  expect game.breath.next is none
 }
 
 test "the frame rate doesn't change the pace" {
@@ -143,6 +159,19 @@ test "whatever is asked, the breath never leaps, and each needle makes one bore"
     expect distance(before, game.breath.at) <= 15.001
     landed = game.needles.count(needle => needle.lands_at <= game.seconds)
     expect game.cheese.wander.bores.size == landed
+  }
+
+  expect game.needles.size > 2
+}
+
+test "whatever is asked and then left alone, the breath comes to rest" {
+  set_time_limit(5m)
+  number = each(6, 8)
+  var game = close_game(number), rng = random.new(number)
+  for _ in 0..100 {
+    game.handle(random_request(edit rng))
+    game.wait(30, frame_rate: 4)
+    expect game.breath.next is none and game.errand is :drifting
   }
 
   expect game.needles.size > 2
