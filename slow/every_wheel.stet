@@ -3,16 +3,14 @@
 //
 //     stet run slow/every_wheel.stet --release
 import parallel
-import ../site/src/play/game { Game }
-import ../site/src/trials/player { Hand, open_every_chamber }
+import ../site/src/trials/player { Hand, Player }
 import ../site/src/trials/trespass { has_bore_on_third_glass }
 import ../site/src/wheel/wheel { WheelNumber, wheel_count }
 
 fn fault_of(number: WheelNumber) -> Text? {
-  hand = Hand.all[number % 2]
-  var played = Game(number, hand.screen())
-  if has_bore_on_third_glass(played.wheel) { return "Wheel {number} has a stray bore." }
-  if not open_every_chamber(edit played, hand) { return "Wheel {number} stays partly sealed." }
+  var someone = Player(number, Hand.all[number % 2])
+  if has_bore_on_third_glass(someone.game.wheel) { return "Wheel {number} has a stray bore." }
+  if not someone.open_every_chamber() { return "Wheel {number} stays partly sealed." }
   none
 }
 

@@ -30,3 +30,5 @@ pub fn is_curd(color: TestColor) -> Bool { color.r > 150 and color.r >= color.g 
 pub fn is_sea_green(color: TestColor) -> Bool { color.g > color.b and color.g > color.r + 30 }
 
 pub fn is_breath(color: TestColor) -> Bool { color.b > 230 and color.b >= color.r > 200 }
+
+pub fn is_cobalt(color: TestColor) -> Bool { color.b > color.g + 40 and color.g > color.r }
