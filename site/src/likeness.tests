@@ -28,7 +28,11 @@ pub fn expect_likeness(game: Game, frame: Frame, color_at: fn(Point) -> TestColo
   var unlike = List<(Sample, TestColor)>()
   for sample in compared {
     color = color_at(frame.to_screen(sample.place))
-    if not has_look(color, sample.look) { unlike.push((sample, color)) }
+    if has_look(color, sample.look) { continue }
+
+    // That may be the gleam of a bubble or a mote, and they're under 3 units across.
+    beside = color_at(frame.to_screen(sample.place + vec2(2.0, 2.0)))
+    if not has_look(beside, sample.look) { unlike.push((sample, color)) }
   }
 
   expect unlike == []

@@ -1,6 +1,11 @@
 // Every view shows the one cheese.
-import test_tabs
+import test_tabs { becomes_true }
+import vectors { vec2 }
+import ./likeness { expect_likeness }
+import ./picture { read_png }
+import ./play/camera { Frame }
 import ./twin { after_a_wander, expect_whole_wander }
+import ./visit { is_breath }
 
 with test_tabs
 
@@ -32,4 +37,24 @@ test "after a resize it's the same cheese, up close and from far off" {
   page.player.wait(2.0)
   page.resize(801, 1203, pixel_ratio: 1.5)
   expect_whole_wander(page.compare())
+}
+
+test "a picture that's kept from up close shows the whole window, with the wander as it is now" {
+  set_time_limit(10m)
+  var page = after_a_wander()
+  page.catch_up()
+  page.tab.press("k")
+
+  // The picture is painted from the canvas's own tiles, and mustn't disturb them.
+  expect_whole_wander(page.compare())
+  expect becomes_true(10s, () => not page.tab.downloads().is_empty())
+  kept = read_png(page.tab.downloads()[0].body)
+  expect (kept.width, kept.height) == (2400, 2400)
+
+  game = page.player.game
+  frame = Frame { middle: vec2(0.0, 150.0), scale: 0.75, size: vec2(2400.0, 2400.0) }
+  compared = expect_likeness(game, frame, pixel => kept.color_at(pixel))
+  expect_whole_wander(compared)
+  expect Set.of(compared.map(sample => sample.chamber)).size == 25
+  expect not is_breath(kept.color_at(frame.to_screen(game.breath.at)))
 }
