@@ -30,7 +30,7 @@ pub fn expect_likeness(game: Game, frame: Frame, color_at: fn(Point) -> TestColo
     color = color_at(frame.to_screen(sample.place))
     if has_look(color, sample.look) { continue }
 
-    // That may be the gleam of a bubble or a mote, and they're under 3 units across.
+    // That may be the gleam of a bubble or a mote, so look just beside it.
     beside = color_at(frame.to_screen(sample.place + vec2(2.0, 2.0)))
     if not has_look(beside, sample.look) { unlike.push((sample, color)) }
   }

@@ -13,7 +13,7 @@ import ./glass { Glass }
 import ./glints { paint_glints, paint_ripple }
 import ./piercing { paint_bore, paint_needle }
 import ./radiance { Radiance }
-import ./shaft { new_beam, paint_shaft }
+import ./shaft { new_beam, paint_settled_shaft, paint_shaft }
 import ./stain { Stain }
 import ./tiles { Layer }
 import ./wisp { paint_wisp }
@@ -66,6 +66,7 @@ fn Scene.paint_cheese(edit self, pen: Pen, game: Game, frame: Frame, tile_budget
   if (frame.middle.abs() + half_view).length() > rind_radius { draw_cave(pen, @cave) }
 
   @color.draw(pen, @glass, frame, tile_budget)
+  for needle in game.needles { paint_settled_shaft(pen, @beam, needle, frame, game.seconds) }
   @stain.draw(pen, game.cheese.mold)
   @dim_sealed_chambers(pen, game)
   @leadwork.draw(pen, @glass, frame, tile_budget)

@@ -9,6 +9,7 @@ import ./brushes { Pen, circle, fill, picture_of, scatter }
 import ./piercing { face_along }
 
 const mote_count = 90
+const settled_strength = 0.07
 
 // How far the light carries past the needle's tip, and how far it spreads to each side.
 const overshoot = 260.0
@@ -28,25 +29,47 @@ pub fn new_beam() -> HTMLCanvasElement {
   })
 }
 
-// A shaft is brightest when it's new, and then settles so that many of them don't hide the glass.
+// A new shaft shines over everything. Once it has settled, only its dust is left in front.
 pub fn paint_shaft(pen: Pen, beam: HTMLCanvasElement, needle: Needle, frame: Frame, seconds: F64) {
+  (light, freshness) = (needle.light(seconds), freshness_of(needle, seconds))
+  paint_beam(pen, beam, needle, frame, light * freshness)
+  if frame.scale > 0.5 and frame.shows(needle.tip, overshoot) {
+    paint_motes(pen, needle, (light * max(freshness, settled_strength)).sqrt(), seconds)
+  }
+}
+
+// The faint light that stays for good. It goes behind the blue, since where several shafts cross
+// they would wash that out.
+pub fn paint_settled_shaft(
+  pen: Pen,
+  beam: HTMLCanvasElement,
+  needle: Needle,
+  frame: Frame,
+  seconds: F64,
+) {
+  paint_beam(pen, beam, needle, frame, settled_strength * (1.0 - freshness_of(needle, seconds)))
+}
+
+fn freshness_of(needle: Needle, seconds: F64) -> F64 {
+  ease(needle.lands_at + 14.0, needle.lands_at + 4.0, seconds)
+}
+
+fn paint_beam(pen: Pen, beam: HTMLCanvasElement, needle: Needle, frame: Frame, strength: F64) {
   length = needle.length()
+  if strength == 0.0 { return }
   if not frame.shows(needle.tip.mix(needle.entry, 0.5), length / 2.0 + overshoot) { return }
-  freshness = ease(needle.lands_at + 14.0, needle.lands_at + 4.0, seconds)
-  strength = needle.light(seconds) * (0.07 + 0.93 * freshness)
   pen.save()
   face_along(pen, needle)
   pen.global_alpha = strength
   pen.draw_image(beam, -overshoot, -spread, length + overshoot, 2.0 * spread)
-  if frame.scale > 0.5 and frame.shows(needle.tip, overshoot) {
-    paint_motes(pen, min(length, 480.0), strength.sqrt(), seconds)
-  }
-
   pen.restore()
 }
 
 // Dust sinks slowly down the shaft, and glitters as it turns.
-fn paint_motes(pen: Pen, length: F64, strength: F64, seconds: F64) {
+fn paint_motes(pen: Pen, needle: Needle, strength: F64, seconds: F64) {
+  length = min(needle.length(), 480.0)
+  pen.save()
+  face_along(pen, needle)
   for mote in 0..mote_count {
     fallen = (scatter(mote, 1) + seconds * (0.01 + 0.025 * scatter(mote, 2))).floor_mod(1.0)
     sway = (seconds * 0.9 + tau * scatter(mote, 3)).sin()
@@ -55,4 +78,6 @@ fn paint_motes(pen: Pen, length: F64, strength: F64, seconds: F64) {
     at = vec2(length - fallen * (length + 140.0), across)
     fill(pen, circle(at, 0.5 + 1.3 * scatter(mote, 5).powi(2)), "#fffef6")
   }
+
+  pen.restore()
 }
