@@ -22,6 +22,11 @@ pub type Wander {
       and beyond < @maze.spots.size
       and @open_chambers.has(@maze.spots[beyond].chamber)
   }
+  // Every chamber but the first stays sealed until there's a bore into it.
+  claim every chamber in @open_chambers {
+    chamber == @maze.spots[0].chamber
+      or any _, beyond in @bores { @maze.spots[beyond].chamber == chamber }
+  }
   claim every method { has_only_gone_on(old self, self) }
 
 // It's in the same maze, no spot has been forgotten, and no bore or chamber has closed.

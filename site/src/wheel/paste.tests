@@ -16,3 +16,17 @@ test "a real wheel sets into a cheese, all of whose chambers can be opened" {
 
   expect ripe.wander.open_chambers.size == made.chambers.size
 }
+
+// The proofs keep blue to a chamber of the paste, and this is what makes that the one that's drawn.
+test "each cell is marked with the chamber whose outline it's in" {
+  made = Wheel(each(1, 2, 733))
+  marks = paste_of(made).chambers
+  for cell in 0..cell_count by 101 {
+    place = middle_of(cell)
+    if marks[cell] == no_chamber {
+      expect place.length() > 1198.0
+    } else {
+      expect made.chambers[marks[cell]].depth_of(place) > -1.0
+    }
+  }
+}
