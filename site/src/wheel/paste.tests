@@ -30,3 +30,34 @@ test "each cell is marked with the chamber whose outline it's in" {
     }
   }
 }
+
+// How many cells of blue show that no line of showing blue joins to the air.
+fn count_cut_off(cheese: Cheese, made: Wheel) -> Int {
+  mold = cheese.mold
+  var showing = Set<Int>()
+  for cell in 0..cell_count {
+    if not mold.is_blue(cell) { continue }
+
+    // A wall hides 17 units, and a cell reaches over 1 from its middle.
+    depth = made.chambers[mold.paste.chambers[cell]].depth_of(middle_of(cell))
+    if depth > 15.5 { showing.add(cell) }
+  }
+
+  var waiting = mold.air.keys().map(cell => Int(cell))
+  while waiting.pop() is some(cell) {
+    if not showing.has(cell) { continue }
+    showing.swap_remove(cell)
+    for row in [cell - side, cell, cell + side] { waiting.extend([row - 1, row, row + 1]) }
+  }
+
+  showing.size
+}
+
+test "a vein doesn't run under a wall and come up further along" {
+  set_time_limit(2m)
+  made = Wheel(7)
+  var ripe = cheese_of(made) else panic("the paste disagrees with the maze")
+  travel(edit ripe, 0)
+  for _ in 0..200 { ripe.ripen() }
+  expect count_cut_off(ripe, made) == 0
+}
