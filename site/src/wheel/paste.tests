@@ -17,16 +17,17 @@ test "a real wheel sets into a cheese, all of whose chambers can be opened" {
   expect ripe.wander.open_chambers.size == made.chambers.size
 }
 
-// The proofs keep blue to a chamber of the paste, and this is what makes that the one that's drawn.
-test "each cell is marked with the chamber whose outline it's in" {
+// The proofs keep a line of blue to one chamber of the paste. This is what makes that the glass
+// that's drawn, which begins 17 units inside the chamber's outline.
+test "a chamber's cells are those of its glass, and none that a wall hides" {
   made = Wheel(each(1, 2, 733))
   marks = paste_of(made).chambers
   for cell in 0..cell_count by 101 {
     place = middle_of(cell)
     if marks[cell] == no_chamber {
-      expect place.length() > 1198.0
+      expect place.length() > 1198.0 or made.chambers.all(chamber => chamber.depth_of(place) < 17.0)
     } else {
-      expect made.chambers[marks[cell]].depth_of(place) > -1.0
+      expect made.chambers[marks[cell]].depth_of(place) > 15.5
     }
   }
 }
