@@ -1,15 +1,18 @@
 // Sets a wheel out on the mold's grid, and marbles it with the soft veins that blue will follow.
 import extra/perlin { Noise }
 import ../rules/cheese { Cheese }
-import ../rules/grid { cell_count, line_at, middle_of, middle_of_line, side }
+import ../rules/grid { Point, cell_count, cell_size, line_at, middle_of, middle_of_line, side }
 import ../rules/mold { Paste }
 import ./curds { Chamber }
-import ./shapes { crossings, distance, ease }
-import ./tracery { Hollow }
+import ./shapes { crossings, distance, ease, points_along }
+import ./tracery { Hollow, wall_width }
 import ./wheel { Wheel }
 
-// The chamber of a cell that's outside the glass.
+// The chamber of a cell that's in a wall, or outside the glass.
 const no_chamber: u8 = 255
+
+// The glass tucks a little way under a wall, so that no bare line shows beside it.
+const wall_reach: F64 = wall_width / 2.0 - 1.2
 
 // The marbling repeats after this many cells, which is wider than a chamber.
 const marbling_side = 384
@@ -25,6 +28,8 @@ fn paste_of(wheel: Wheel) -> Paste {
     soften_hollow(edit firmness, chamber.hollow)
   }
 
+  for chamber in wheel.chambers { clear_wall(edit chambers, chamber.outline) }
+
   Paste { chambers, firmness }
 }
 
@@ -36,6 +41,27 @@ fn mark_chamber(edit cells: List<u8>, chamber: Chamber, number: u8) {
     }
   }
 }
+
+// Blue that ran under a wall would seem to jump to wherever it came up.
+fn clear_wall(edit cells: List<u8>, outline: [Point]) {
+  for i, corner in outline {
+    for at in points_along(corner, outline[(i + 1) % outline.size], 5.0) {
+      clear_disk(edit cells, at)
+    }
+  }
+}
+
+// Clears each cell whose middle is within a wall's reach of a point.
+fn clear_disk(edit cells: List<u8>, at: Point) {
+  for row in first_line_after(at.y - wall_reach)..first_line_after(at.y + wall_reach) {
+    half = max(wall_reach.powi(2) - (middle_of_line(row) - at.y).powi(2), 0.0).sqrt()
+    (left, right) = (first_line_after(at.x - half), first_line_after(at.x + half))
+    cells[row * side + left..row * side + right].fill(no_chamber)
+  }
+}
+
+// The first row or column whose middle is past a coordinate.
+fn first_line_after(coordinate: F64) -> Int { line_at(coordinate + cell_size / 2.0) }
 
 fn soften_hollow(edit firmness: List<u8>, hollow: Hollow) {
   (at, radius) = (hollow.at, hollow.radius)
