@@ -1,6 +1,7 @@
 import vectors { vec2 }
 import ../rules/cheese { travel }
 import ../rules/grid { cell_at }
+import ../rules/maze { way_to }
 
 test "a real wheel sets into a cheese, all of whose chambers can be opened" {
   made = Wheel(each(1, 2))
@@ -61,4 +62,24 @@ test "a vein doesn't run under a wall and come up further along" {
   travel(edit ripe, 0)
   for _ in 0..200 { ripe.ripen() }
   expect count_cut_off(ripe, made) == 0
+}
+
+test "blue wakes on the glass that a long bore crosses, once the breath has gone through" {
+  made = Wheel(2)
+  var ripe = cheese_of(made) else panic("the paste disagrees with the maze")
+  spots = made.maze.spots
+  end = spots.find_where(spot => distance(spot.at, vec2(-596.0, 249.0)) < 1.0) else panic("no spot")
+  beyond = spots[end].beyond else panic("it's a dead end")
+  for next in way_to(spots, 0, spot => spot == end) else panic("it's in reach") {
+    if not ripe.wander.can_pass(ripe.wander.at, next) { ripe.pierce() }
+    ripe.step(next)
+  }
+
+  halfway = cell_at(spots[end].at.mix(spots[beyond].at, 0.5))
+  expect ripe.pierce()
+  for _ in 0..200 { ripe.ripen() }
+  expect not ripe.mold.is_blue(halfway)
+  expect ripe.step(beyond)
+  for _ in 0..200 { ripe.ripen() }
+  expect ripe.mold.is_blue(halfway)
 }
