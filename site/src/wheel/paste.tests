@@ -83,3 +83,20 @@ test "blue wakes on the glass that a long bore crosses, once the breath has gone
   for _ in 0..200 { ripe.ripen() }
   expect ripe.mold.is_blue(halfway)
 }
+
+test "all the glass that a breath has gone over is blue, between its spots as well as at them" {
+  set_time_limit(2m)
+  made = Wheel(each(1, 2))
+  var ripe = cheese_of(made) else panic("the paste disagrees with the maze")
+  travel(edit ripe, 0)
+  for _ in 0..200 { ripe.ripen() }
+
+  (spots, tour) = (made.maze.spots, made.maze.tour)
+  for i in 1..tour.size {
+    for place in points_along(spots[tour[i - 1]].at, spots[tour[i]].at, 1.0) {
+      // A crack stops 22 units from the middle of a wall, and the air in a bore may too.
+      expect ripe.mold.is_blue(cell_at(place))
+        or made.chambers.all(chamber => chamber.depth_of(place) < 22.0)
+    }
+  }
+}
