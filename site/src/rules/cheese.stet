@@ -1,6 +1,7 @@
 // The one cheese that every view shows. It ties the air that the mold gets to the breath's walk.
+import ../wheel/shapes { points_along }
 import ./grid { Cell, cell_at }
-import ./maze { Maze }
+import ./maze { Maze, Spot }
 import ./mold { Mold, Paste, has_not_faded }
 import ./wander { Wander, has_only_gone_on }
 
@@ -12,15 +13,27 @@ const lingering_air = 30
 const most_air_in_crack = 1400
 const most_air_in_hollow = 3000
 
+// A bore has no spots between its ends, so a breath leaves air at this spacing along it.
+const air_spacing = 8.0
+
 pub type Cheese { pub readonly wander: Wander, pub readonly mold: Mold }
   claim is_set_in(@wander.maze, @mold.paste)
   // There's air only where the breath has been.
-  claim every cell, _ in @mold.air {
-    any spot in @wander.visited { cell_at(@wander.maze.spots[spot].at) == cell }
-  }
-  // And there's some everywhere that it has been.
+  claim every cell, _ in @mold.air { is_on_walk(cell, @wander) }
+  claim every cell, _ in @mold.air { @wander.open_chambers.has(@mold.paste.chambers[cell]) }
+  // And there's some at every spot where it has been.
   claim every spot in @wander.visited { @mold.air_at(cell_at(@wander.maze.spots[spot].at)) > 0 }
   claim every method { has_only_aged(old self, self) }
+
+spec fn is_on_walk(cell: Cell, wander: Wander) -> Bool {
+  spots = wander.maze.spots
+  any spot in wander.visited { cell_at(spots[spot].at) == cell }
+    or any step in wander.crossings { cells_between(spots[step.0], spots[step.1]).has(cell) }
+}
+
+fn cells_between(from: Spot, to: Spot) -> List<Cell> {
+  points_along(from.at, to.at, air_spacing).map(cell_at)
+}
 
 // It's the same cheese, and it has lost none of its blue, its walk or its piercings.
 pub spec fn has_only_aged(before: Cheese, after: Cheese) -> Bool {
@@ -57,8 +70,17 @@ pub fn Cheese.step(edit self, to: Size) -> ignorable Bool {
   claim every spot in @wander.visited { spot == to or (old @wander.visited).has(spot) }
   claim identical(@wander.open_chambers, old @wander.open_chambers)
 
+  from = @wander.at
   if not @wander.step(to) { return false }
-  @mold.give_air(cell_at(@wander.spot().at), passing_air)
+  (start, end) = (@wander.maze.spots[from], @wander.spot())
+  @mold.give_air(cell_at(end.at), passing_air)
+  if start.chamber == end.chamber { return true }
+
+  for cell in cells_between(start, end) {
+    chamber = @mold.paste.chambers[cell]
+    if chamber == start.chamber or chamber == end.chamber { @mold.give_air(cell, passing_air) }
+  }
+
   true
 }
 
@@ -87,9 +109,7 @@ pub fn Cheese.ripen(edit self) {
 pub proof fn blue_leads_back_to_the_walk(cheese: Cheese, cell: Cell) {
   require cheese.mold.is_blue(cell)
 
-  claim any spot in cheese.wander.visited {
-    cheese.mold.thread(cell).last() == cell_at(cheese.wander.maze.spots[spot].at)
-  }
+  claim cheese.mold.thread(cell).last() is some(source) and is_on_walk(source, cheese.wander)
 }
 
 pub proof fn sealed_chambers_have_no_blue(cheese: Cheese, cell: Cell) {

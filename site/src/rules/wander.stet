@@ -9,6 +9,8 @@ pub type Wander {
   pub readonly visited: Set<Size>,
   // Each dead end that has been pierced and the spot beyond it, oldest first.
   pub readonly bores: Map<Size, Size>,
+  // Each step that the breath has taken through a bore, from one spot to the other.
+  pub readonly crossings: Set<(Size, Size)> = Set(),
   pub readonly open_chambers: Set<u8>,
 }
   claim @visited.has(@at)
@@ -22,6 +24,7 @@ pub type Wander {
       and beyond < @maze.spots.size
       and @open_chambers.has(@maze.spots[beyond].chamber)
   }
+  claim every step in @crossings { @visited.has(step.0) and @visited.has(step.1) }
   // Every chamber but the first stays sealed until there's a bore into it.
   claim every chamber in @open_chambers {
     chamber == @maze.spots[0].chamber
@@ -93,10 +96,15 @@ pub fn Wander.step(edit self, to: Size) -> ignorable Bool {
     @visited.has(spot) == (spot == @at or (old @visited).has(spot))
   }
 
+  claim every step in @crossings {
+    (old @crossings).has(step) or (result and step == (old @at, to))
+  }
+
   claim identical(@maze, old @maze) and identical(@bores, old @bores)
   claim identical(@open_chambers, old @open_chambers)
 
   if not @can_pass(@at, to) { return false }
+  if @spot().chamber != @maze.spots[to].chamber { @crossings.add((@at, to)) }
   @at = to
   @visited.add(to)
   true
@@ -116,6 +124,7 @@ pub fn Wander.pierce(edit self) -> ignorable Bool {
   }
 
   claim identical(@maze, old @maze) and @at == old @at and identical(@visited, old @visited)
+  claim identical(@crossings, old @crossings)
 
   beyond = @spot().beyond else return false
   if @can_pass(@at, beyond) { return false }
