@@ -1,0 +1,118 @@
+"""Opens the built page in Chromium, for the few things that a test tab can't do."""
+import contextlib
+import functools
+import http.server
+import json
+import os
+import shutil
+import subprocess
+import tempfile
+import threading
+
+# Frames come only when a test asks for them, so it's the same on a slow machine.
+FRAMES = """
+let waiting = [], now = 0
+window.requestAnimationFrame = callback => waiting.push(callback)
+window.passFrames = async (count, ms) => {
+  for (let frame = 0; frame < count; frame++) {
+    while (!waiting.length) await new Promise(done => setTimeout(done))
+    now += ms
+    for (const callback of waiting.splice(0)) callback(now)
+    await new Promise(done => setTimeout(done))
+  }
+}
+"""
+
+
+class QuietFiles(http.server.SimpleHTTPRequestHandler):
+    def log_message(self, *_):
+        pass
+
+
+class Tab:
+    def __init__(self, browser):
+        self.browser, self.unread, self.last_id, self.session = browser, b"", 0, {}
+        target = self.call("Target.createTarget", url="about:blank")
+        self.session = self.call("Target.attachToTarget", flatten=True, **target)
+
+    def next_message(self, is_wanted):
+        while True:
+            while b"\0" not in self.unread:
+                more = self.browser.stdout.read(65536)
+                assert more, "Chromium has stopped"
+                self.unread += more
+            text, self.unread = self.unread.split(b"\0", 1)
+            if is_wanted(message := json.loads(text)):
+                return message
+
+    def send(self, method, **params):
+        self.last_id += 1
+        request = {"id": self.last_id, "method": method, "params": params, **self.session}
+        self.browser.stdin.write(json.dumps(request).encode() + b"\0")
+
+    def call(self, method, **params):
+        self.send(method, **params)
+        reply = self.next_message(lambda message: message.get("id") == self.last_id)
+        assert "result" in reply, reply
+        return reply["result"]
+
+    def run(self, script):
+        reply = self.call("Runtime.evaluate", expression=script, awaitPromise=True, returnByValue=True)
+        assert "exceptionDetails" not in reply, reply
+        return reply["result"].get("value")
+
+    def wait(self, seconds):
+        self.run(f"passFrames({4 * seconds}, 250)")
+
+    def hold(self, key, code, seconds):
+        """`key` is what's written on the key, and `code` is its place."""
+        self.call("Input.dispatchKeyEvent", type="keyDown", key=key, code=code)
+        self.wait(seconds)
+        self.call("Input.dispatchKeyEvent", type="keyUp", key=key, code=code)
+
+
+@contextlib.contextmanager
+def open_wheel(first_script=""):
+    files = functools.partial(QuietFiles, directory=os.environ["SITE"])
+    server = http.server.ThreadingHTTPServer(("127.0.0.1", 0), files)
+    threading.Thread(target=server.serve_forever, daemon=True).start()
+
+    with tempfile.TemporaryDirectory(ignore_cleanup_errors=True) as profile:
+        command = [
+            os.environ.get("CHROME_PATH") or shutil.which("chromium"),
+            "--headless",
+            "--disable-background-networking",
+            "--remote-debugging-pipe",
+            f"--user-data-dir={profile}",
+        ]
+        if os.environ.get("STET_NO_BROWSER_SANDBOX"):
+            command.append("--no-sandbox")
+
+        # Chromium listens on file 3, and answers on file 4.
+        browser = subprocess.Popen(
+            ["sh", "-c", 'exec "$@" 3<&0 4>&1 >/dev/null 2>&1', "sh", *command],
+            stdin=subprocess.PIPE,
+            stdout=subprocess.PIPE,
+            bufsize=0,
+        )
+        time_limit = threading.Timer(600, browser.kill)
+        time_limit.start()
+        try:
+            tab = Tab(browser)
+            tab.call("Page.enable")
+            tab.call("Page.addScriptToEvaluateOnNewDocument", source=FRAMES + first_script)
+            tab.call(
+                "Emulation.setDeviceMetricsOverride",
+                width=640, height=400, deviceScaleFactor=1, mobile=False,
+            )
+            tab.send("Page.navigate", url=f"http://127.0.0.1:{server.server_port}/?wheel=1")
+            tab.next_message(lambda message: message.get("method") == "Page.frameNavigated"
+                             and "wheel" in message["params"]["frame"]["url"])
+            tab.next_message(lambda message: message.get("method") == "Page.loadEventFired")
+            tab.wait(1)
+            yield tab
+        finally:
+            time_limit.cancel()
+            browser.terminate()
+            browser.wait()
+            server.shutdown()
