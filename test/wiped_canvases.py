@@ -44,3 +44,14 @@ def expect_same_after_wipe(tab, moment):
 with open_wheel(WIPE) as tab:
     tab.hold("z", "KeyZ", 70)
     expect_same_after_wipe(tab, "Up close, with ripe blue")
+
+    tab.hold("ArrowUp", "ArrowUp", 4)
+    tab.hold("p", "KeyP", 4)
+    assert "2 of 37" in tab.run("document.body.innerText")
+    expect_same_after_wipe(tab, "In a new shaft, with blue growing")
+
+    tab.hold("z", "KeyZ", 1)
+    expect_same_after_wipe(tab, "Halfway out")
+
+    tab.wait(12)
+    expect_same_after_wipe(tab, "From far off")
