@@ -15,14 +15,19 @@ const longest_frame_ms = 250.0
 // More pixels than this would slow the painting, and look no better.
 const most_pixels = 4_200_000.0
 
+// A browser wipes all its canvases when its graphics restart, including those that the scene keeps.
+var was_wiped = false
+
 fn animate(canvas: HTMLCanvasElement) {
   // One game lasts as long as the canvas does.
   claim before Game.new(_, _) { not Game.new called }
 
   pen = canvas.get_context("2d", alpha: false) else return
-  var game = Game(session.wheel_number, screen_size()), scene = Scene(game.wheel)
+  var game = Game(session.wheel_number, screen_size()), scene = Scene(game)
+  canvas.on_contextrestored(_ => @was_wiped = true)
   var last_frame = await Window.next_frame()
   loop {
+    if replace(edit @was_wiped, false) { scene = Scene(game) }
     game.screen = screen_size()
     fit(canvas, game.screen)
     scene.paint(pen, game)

@@ -5,7 +5,6 @@ import ../play/camera { Camera, Frame }
 import ../play/game { Game }
 import ../wheel/shapes { ease }
 import ../wheel/tracery { rind_radius }
-import ../wheel/wheel { Wheel }
 import ./bloom { paint_bloom }
 import ./brushes { Pen, fill, look_through, new_pen }
 import ./cave { darkness, draw_cave, new_cave }
@@ -30,11 +29,11 @@ pub type Scene {
   radiance: Radiance,
 }
 
-pub fn Scene.new(wheel: Wheel) -> Scene {
+pub fn Scene.new(game: Game) -> Scene {
   Scene {
-    glass: Glass(wheel),
+    glass: Glass(game.wheel),
     color: Layer { coat: :color },
-    stain: Stain(),
+    stain: Stain(game.cheese.mold),
     leadwork: Layer { coat: :leadwork },
     beam: new_beam(),
     cave: new_cave(),

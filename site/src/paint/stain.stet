@@ -1,7 +1,7 @@
 // A picture of the mold, with a pixel for each cell. It's kept up to date a patch at a time, and
 // only where something is growing or ripening.
 import browser
-import ../rules/grid { reach, side }
+import ../rules/grid { Cell, cell_count, reach, side }
 import ../rules/mold { Mold, ticks_to_ripen }
 import ./brushes { Pen, new_pen }
 import ./hues { color_of_blue, deepest_vigor, vigor_seen }
@@ -25,7 +25,7 @@ fn Patch.is_stale(self, now: Int) -> Bool {
 
 pub type Stain { pen: Pen, palette: List<u8>, patches: Map<Int, Patch> }
 
-pub fn Stain.new() -> Stain {
+pub fn Stain.new(mold: Mold) -> Stain {
   var palette = List<u8>()
   for shade in 0..shade_count {
     palette.extend(
@@ -33,15 +33,22 @@ pub fn Stain.new() -> Stain {
     )
   }
 
-  Stain { pen: new_pen(side, side), palette, patches: Map() }
+  var stain = Stain { pen: new_pen(side, side), palette, patches: Map() }
+  for cell in 0..cell_count {
+    if mold.is_blue(cell) { stain.note_cell(cell, mold.now) }
+  }
+
+  stain
 }
 
 // This has to be called after every tick.
 pub fn Stain.note_growth(edit self, mold: Mold) {
-  for cell in mold.growing {
-    number = cell / side / patch_side * patches_across + cell % side / patch_side
-    @patches.get_or_insert(number, Patch {}).grew_at = mold.now
-  }
+  for cell in mold.growing { @note_cell(cell, mold.now) }
+}
+
+fn Stain.note_cell(edit self, cell: Cell, now: Int) {
+  number = cell / side / patch_side * patches_across + cell % side / patch_side
+  @patches.get_or_insert(number, Patch {}).grew_at = now
 }
 
 pub fn Stain.draw(edit self, pen: Pen, mold: Mold) {
