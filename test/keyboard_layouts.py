@@ -4,8 +4,21 @@ from support.chromium import open_wheel
 
 UNMOVED = "Point, and you'll drift"
 
-# A French keyboard has its Z where an American one has its W.
 with open_wheel() as tab:
+    tab.call("Browser.setDownloadBehavior", behavior="deny")
+
+    # A French keyboard has its Z where an American one has its W.
     tab.hold("z", "KeyW", 4)
-    words = tab.run("document.body.innerText")
-    assert UNMOVED in words, f"Z drifted in, and moved the breath too: {words!r}"
+    assert UNMOVED in tab.words(), "Z drifted in, and moved the breath too"
+
+    for place in ["KeyW", "KeyA", "KeyS", "KeyD"]:
+        for shortcut in "pkn?":
+            tab.hold(shortcut, place, 4)
+            tab.call("Input.dispatchKeyEvent", type="keyDown", key="Escape", windowsVirtualKeyCode=27)
+            tab.wait(0.25)
+            assert tab.run("!document.querySelector('dialog[open]')")
+            assert UNMOVED in tab.words(), f"{shortcut} in the place of {place} moved the breath"
+
+    # This is W's place on a Russian keyboard.
+    tab.hold("ц", "KeyW", 4)
+    assert "A dead end" in tab.words(), "a key that's no shortcut didn't drift"

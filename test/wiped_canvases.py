@@ -47,7 +47,7 @@ with open_wheel(WIPE) as tab:
 
     tab.hold("ArrowUp", "ArrowUp", 4)
     tab.hold("p", "KeyP", 4)
-    assert "2 of 37" in tab.run("document.body.innerText")
+    assert "2 of 37" in tab.words()
     expect_same_after_wipe(tab, "In a new shaft, with blue growing")
 
     tab.hold("z", "KeyZ", 1)

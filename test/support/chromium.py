@@ -61,6 +61,9 @@ class Tab:
         assert "exceptionDetails" not in reply, reply
         return reply["result"].get("value")
 
+    def words(self):
+        return self.run("document.body.innerText")
+
     def wait(self, seconds):
         self.run(f"passFrames({4 * seconds}, 250)")
 
