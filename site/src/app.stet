@@ -14,10 +14,7 @@ claim before session.change_wheel() { dialog.confirm returned true }
 view Page() {
   <main
     class="dark"
-    on.keydown={
-      controls.key_down(event)
-      toolbar.key_down(event)
-    }
+    on.keydown={if not toolbar.take_shortcut(event) { controls.key_down(event) }}
     on.keyup={controls.key_up(event)}
   >
     <Stage key={session.wheel_number}/>

@@ -17,8 +17,11 @@ const commands: List<Command<Choice>> = [
 var listener = shortcuts.Listener()
 var shows_help = false
 
-pub fn key_down(event: KeyEvent) {
-  if @listener.press(event, commands) is some(choice) and not event.repeat { choose(choice) }
+// Returns whether the key was a shortcut. Some layouts put one in a place that would drift.
+pub fn take_shortcut(event: KeyEvent) -> Bool {
+  choice = @listener.press(event, commands) else return false
+  if not event.repeat { choose(choice) }
+  true
 }
 
 fn choose(choice: Choice) {
