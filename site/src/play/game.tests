@@ -54,6 +54,28 @@ test "a held key doesn't leave the breath shuttling between two spots" {
   expect game.breath.next is none
 }
 
+// Whether some arrow key, or pair of them, starts the breath toward a spot that's next to its own.
+fn Game.has_key_toward(edit self, next: Size) -> Bool {
+  for x in -1..=1 {
+    for y in -1..=1 {
+      @breath = Breath { at: @cheese.wander.spot().at }
+      @handle(:aim(:nowhere))
+      @handle(:aim(:heading(vec2(F64(x), F64(y)))))
+      @move_breath(0.0)
+      if @breath.next == next { return true }
+    }
+  }
+
+  false
+}
+
+test "the keys can take a long bore that has a shorter way beside it" {
+  var game = close_game(53)
+  travel(edit game.cheese, 4999)
+  game.cheese.pierce()
+  expect game.has_key_toward(game.cheese.wander.spot().beyond else panic("it's a dead end"))
+}
+
 test "the frame rate doesn't change the pace" {
   var game = close_game()
   game.aim = :place(vec2(0.0, -400.0))
