@@ -54,15 +54,15 @@ test "a held key doesn't leave the breath shuttling between two spots" {
   expect game.breath.next is none
 }
 
-// Whether some arrow key, or pair of them, starts the breath toward a spot that's next to its own.
-fn Game.has_key_toward(edit self, next: Size) -> Bool {
+// Whether some arrow key, or pair of them, starts the breath straight into another chamber.
+fn Game.has_key_into(edit self, chamber: u8) -> Bool {
   for x in -1..=1 {
     for y in -1..=1 {
       @breath = Breath { at: @cheese.wander.spot().at }
       @handle(:aim(:nowhere))
       @handle(:aim(:heading(vec2(F64(x), F64(y)))))
       @move_breath(0.0)
-      if @breath.next == next { return true }
+      if @breath.next is some(next) and @wheel.maze.spots[next].chamber == chamber { return true }
     }
   }
 
@@ -73,7 +73,26 @@ test "the keys can take a long bore that has a shorter way beside it" {
   var game = close_game(53)
   travel(edit game.cheese, 4999)
   game.cheese.pierce()
-  expect game.has_key_toward(game.cheese.wander.spot().beyond else panic("it's a dead end"))
+  beyond = game.cheese.wander.spot().beyond else panic("it's a dead end")
+  expect game.has_key_into(game.wheel.maze.spots[beyond].chamber)
+}
+
+// Two bores from one spot to one chamber may be too close for eight headings to tell apart.
+test "with every wall pierced, the keys can cross wherever there's a bore, either way" {
+  set_time_limit(5m)
+  var game = close_game(each(1, 21, 132))
+  maze = copy game.wheel.maze
+  for spot in maze.tour {
+    game.cheese.step(spot)
+    game.cheese.pierce()
+  }
+
+  for spot in maze.tour[1..] {
+    expect game.cheese.step(spot)
+    for next in game.cheese.wander.exits(spot) {
+      expect maze.spots[spot].cracks.has(next) or game.has_key_into(maze.spots[next].chamber)
+    }
+  }
 }
 
 test "the frame rate doesn't change the pace" {
