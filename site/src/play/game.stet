@@ -2,13 +2,14 @@
 import ../rules/cheese { Cheese, has_only_aged }
 import ../rules/grid { Point }
 import ../rules/mold { Mold, ticks_a_second }
+import ../rules/wander { Wander }
 import ../wheel/paste { cheese_of }
 import ../wheel/shapes { distance, origin }
 import ../wheel/wheel { Wheel, WheelNumber }
 import ./breath { Breath }
 import ./camera { Camera, Frame }
 import ./needle { Needle }
-import ./steering { dead_end_near, dead_end_reach, route_to, route_toward }
+import ./steering { bore_along, dead_end_near, dead_end_reach, route_to, route_toward }
 
 const seconds_a_tick: F64 = 1.0 / F64(ticks_a_second)
 const ticks_of_trail = 18
@@ -127,8 +128,8 @@ fn Game.move_breath(edit self, seconds: F64) {
         @headway = @breath.at
       }
 
-      target = @target()
-      @breath.drift(edit @cheese, seconds, walk => route_toward(walk, try target).first())
+      (target, aim, headway) = (@target(), @aim, @headway)
+      @breath.drift(edit @cheese, seconds, walk => next_step(walk, try target, aim, headway))
     }
     :going_to_pierce(end) => {
       @breath.drift(edit @cheese, seconds, walk => route_to(walk, end).first())
@@ -140,6 +141,16 @@ fn Game.move_breath(edit self, seconds: F64) {
       @errand = :drifting
     }
   }
+}
+
+// A key can't say how far to go, so it takes a bore that it points along. It doesn't while the
+// breath is backing round a curd, or the breath could go to and fro through that bore for ever.
+fn next_step(wander: Wander, target: Point, aim: Aim, headway: Point) -> Size? {
+  if aim is :heading(heading) and (wander.spot().at - headway).dot(heading) >= 0.0 {
+    if bore_along(wander, heading) is some(end) { return end }
+  }
+
+  route_toward(wander, target).first()
 }
 
 fn Game.call_needle(edit self) {

@@ -13,6 +13,9 @@ const reluctance = 0.18
 // A dead end counts as reached from this far along its crack.
 pub const dead_end_reach = 36.0
 
+// The keys have eight headings, and one of them is always this well aligned with a bore.
+const least_alignment = 0.92
+
 // How far it is to each spot that's in range, and the step before it.
 data Survey { lengths: Map<Size, F64> = Map(), came_from: Map<Size, Size> = Map() }
 
@@ -46,6 +49,18 @@ pub fn route_toward(wander: Wander, target: Point) -> List<Size> {
   best = found.lengths.keys()
     .min_by(spot => distance(wander.place_of(spot), target) + reluctance * found.lengths[spot])
   retrace(found.came_from, best else wander.at)
+}
+
+// The far end of a bore that runs along a heading more nearly than any other way from here does.
+pub fn bore_along(wander: Wander, heading: Point) -> Size? {
+  best = try wander.exits(wander.at).max_by(exit => alignment(wander, exit, heading))
+  is_bore = not wander.spot().cracks.has(best)
+  if is_bore and alignment(wander, best, heading) > least_alignment { best } else { none }
+}
+
+// The cosine of the angle between a heading and the way to a spot.
+fn alignment(wander: Wander, spot: Size, heading: Point) -> F64 {
+  (wander.place_of(spot) - wander.spot().at).normalize_or_zero().dot(heading.normalize_or_zero())
 }
 
 // The nearest dead end that can be pierced, if one is within reach of a spot.
