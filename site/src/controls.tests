@@ -1,5 +1,5 @@
-import test_tabs { wait }
-import ./visit { canvas, drift_in, is_breath }
+import test_tabs { css, wait }
+import ./visit { canvas, click_at, drift_in, is_breath, open_wheel }
 
 with test_tabs
 
@@ -51,4 +51,29 @@ test "the breath stops when the pointer leaves for a button" {
   tab.hover("Pull back")
   wait(4s)
   expect tab.is_visible("Point, and you'll drift that way along the cracks.")
+}
+
+test "lifting a finger that was held to drift doesn't pierce, and a tap then does" {
+  set_time_limit(2m)
+  tab = drift_in()
+  tab.finger_down(canvas, 640.0, 100.0)
+  wait(5s)
+  tab.finger_up()
+  wait(3s)
+  expect tab.texts(css("header p")) == ["Wheel 1 · 1 of 37 chambers open"]
+  tab.finger_down(canvas, 640.0, 100.0)
+  wait(250ms)
+  tab.finger_up()
+  wait(3s)
+  expect tab.texts(css("header p")) == ["Wheel 1 · 2 of 37 chambers open"]
+}
+
+test "a double click on the distant window only drifts in" {
+  set_time_limit(2m)
+  tab = open_wheel()
+  click_at(tab, 640.0, 300.0)
+  click_at(tab, 640.0, 300.0)
+  wait(6s)
+  expect tab.is_visible("Pull back")
+  expect tab.texts(css("header p")) == ["Wheel 1 · 1 of 37 chambers open"]
 }
