@@ -70,6 +70,7 @@ pub fn Game.light_in(self, chamber: u8) -> F64 {
 pub fn Game.handle(edit self, request: Request) {
   // So changing the view leaves the cheese just as it was.
   claim identical(@cheese, old @cheese)
+  claim request is :click(_) | :tap(_) | :pierce or identical(@errand, old @errand)
 
   match request {
     :aim(aim) => if aim != @aim { (@aim, @headway) = (aim, @breath.at) }
@@ -109,6 +110,11 @@ fn Game.go_and_pierce(edit self, end: Size) {
 
 // The mold grows in ticks of its own, so that its pace is the same at any frame rate.
 pub fn Game.advance(edit self, seconds: F64, after_tick: fn(Mold)) {
+  // Nothing is pierced unless that has been asked for.
+  claim if (old @errand) is :drifting {
+    @errand is :drifting and identical(@cheese.wander.bores, old @cheese.wander.bores)
+  }
+
   @seconds += seconds
   if not @camera.is_pulled_back() { @has_begun = true }
   @move_breath(seconds)

@@ -175,6 +175,24 @@ test "a click on a dead end that's further off sends the breath to pierce it" {
   expect game.cheese.wander.open_chambers.has(1)
 }
 
+test "however the window was pulled back, pressing it twice only drifts in" {
+  set_time_limit(2m)
+  var game = at_top_of_heart()
+  far = each(0.76, 1.0)
+  game.camera = Camera { ..game.camera, distance: far, wanted_distance: far }
+  pixel = game.frame().to_screen(game.breath.at)
+  press = each(Request.click(pixel), Request.tap(pixel))
+  game.handle(press)
+  game.advance(each(0.0, 0.25, 0.5), _ => {})
+  game.handle(press)
+  game.wait(1)
+  expect game.camera.is_close() and game.needles.is_empty()
+
+  // The view needn't have come to rest for a press to count.
+  game.handle(:click(pixel))
+  expect game.errand is :going_to_pierce(_)
+}
+
 fn random_request(edit rng: Rng) -> Request {
   pixel = vec2(1280.0 * rng.float(), 800.0 * rng.float())
   match rng.below(12) {

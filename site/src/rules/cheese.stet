@@ -69,6 +69,7 @@ pub fn Cheese.step(edit self, to: Size) -> ignorable Bool {
   // It visits no spot on the way, and opens nothing.
   claim every spot in @wander.visited { spot == to or (old @wander.visited).has(spot) }
   claim identical(@wander.open_chambers, old @wander.open_chambers)
+  claim identical(@wander.bores, old @wander.bores)
 
   from = @wander.at
   if not @wander.step(to) { return false }
