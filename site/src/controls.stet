@@ -13,7 +13,11 @@ table heading_of(code: Str) -> Point? {
   else                   => none
 }
 
+// A finger that's down for longer than this is being held to drift.
+const longest_tap_ms = 500.0
+
 var fingers = gestures.Pointers.new()
+var touched_at = 0.0
 var is_pinching = false
 var held_keys = Map<Text, Point>()
 
@@ -24,6 +28,7 @@ fn aim_at(event: PointerEvent) {
 pub fn press(event: PointerEvent) {
   if event.touch {
     @fingers.press(event)
+    @touched_at = event.time_stamp
     @is_pinching = @fingers.count() > 1
     if @is_pinching { session.ask(:aim(:nowhere)) } else { aim_at(event) }
   } else if event.button == 0 {
@@ -43,7 +48,9 @@ pub fn move(event: PointerEvent) {
 pub fn lift(event: PointerEvent) {
   if not event.touch { return }
   session.ask(:let_go)
-  if @fingers.lift(event) { session.ask(:tap(vec2(event.x, event.y))) }
+  if @fingers.lift(event) and event.time_stamp - @touched_at <= longest_tap_ms {
+    session.ask(:tap(vec2(event.x, event.y)))
+  }
 }
 
 pub fn cancel(event: PointerEvent) {

@@ -76,6 +76,8 @@ pub fn Game.handle(edit self, request: Request) {
     :aim(aim) => if aim != @aim { (@aim, @headway) = (aim, @breath.at) }
     :let_go => @aim = if @target() is some(place) { :place(place) } else { :nowhere }
     :click(_) | :tap(_) if @camera.is_pulled_back() => @camera.wanted_distance = 0.0
+    // This is most likely the second half of a double click.
+    :click(_) | :tap(_) if @camera.is_rushing_in() => {}
     :click(_) if @dead_end_at_hand() is not none => @pierce_here()
     :click(pixel) | :tap(pixel) => @pierce_toward(@frame().to_wheel(pixel))
     :pierce => @pierce_here()
