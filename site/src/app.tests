@@ -52,3 +52,12 @@ test "lingering in a hollow fills it with pale tufts" {
   wait(9s)
   expect chord.any(x => tab.color_at(canvas, x, 452.0).b > 170)
 }
+
+test "the page asks before a reload loses a wander in the first chamber" {
+  set_time_limit(2m)
+  tab = drift_in()
+  tab.point_at(canvas, 640.0, 100.0)
+  wait(4s)
+  tab.reload()
+  expect tab.browser_messages() == ["Leave site?"]
+}
