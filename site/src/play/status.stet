@@ -22,6 +22,8 @@ pub data Status {
   hint: Hint = :welcome,
 }
 
+pub fn Status.has_wander_to_lose(self) -> Bool { @open_count > 1 }
+
 pub fn status_of(game: Game) -> Status {
   Status {
     is_pulled_back: game.camera.is_pulled_back(),
