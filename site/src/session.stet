@@ -42,7 +42,7 @@ pub fn change_wheel() {
 
 // A wander isn't saved, so a reload would lose it.
 task guard_the_wander {
-  run while @latest.has_wander_to_lose()
+  run while @latest.has_wander_to_lose
 
   await router.ask_before_leaving("Leave this cheese? Its blue will be lost.")
 }

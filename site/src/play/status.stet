@@ -17,16 +17,16 @@ pub table Hint | words: Str {
 
 pub data Status {
   is_pulled_back: Bool = true,
+  has_wander_to_lose: Bool = false,
   open_count: Int = 0,
   chamber_count: Int = 0,
   hint: Hint = :welcome,
 }
 
-pub fn Status.has_wander_to_lose(self) -> Bool { @open_count > 1 }
-
 pub fn status_of(game: Game) -> Status {
   Status {
     is_pulled_back: game.camera.is_pulled_back(),
+    has_wander_to_lose: game.cheese.wander.visited.size > 1,
     open_count: game.cheese.wander.open_chambers.size,
     chamber_count: game.wheel.chambers.size,
     hint: hint_for(game),
