@@ -50,3 +50,15 @@ test "it can be played by keys alone, and a key that's let go during the help is
   tab.reload()
   expect tab.browser_messages() == ["Leave site?"]
 }
+
+test "Space pierces after the help that says so has been closed" {
+  set_time_limit(2m)
+  tab = drift_in()
+  tab.click("Help")
+  tab.click("Close")
+  tab.point_at(canvas, 640.0, 100.0)
+  wait(4s)
+  tab.press("space")
+  wait(2s)
+  expect tab.texts(css("header p")) == ["Wheel 1 · 2 of 37 chambers open"]
+}
