@@ -51,11 +51,18 @@ test "it can be played by keys alone, and a key that's let go during the help is
   expect tab.browser_messages() == ["Leave site?"]
 }
 
-test "Space pierces after the help that says so has been closed" {
-  set_time_limit(2m)
-  tab = drift_in()
-  tab.click("Help")
-  tab.click("Close")
+test "Space pierces after scrolling in, and after any of the buttons" {
+  set_time_limit(5m)
+  tab = open_wheel()
+  for _ in 0..8 { tab.scroll_by(canvas, 0.0, -200.0) }
+  wait(2s)
+  labels =
+    each("", "Pull back,Drift in", "Keep a picture", "New wheel,Stay in this one", "Help,Close")
+  for label in labels.split(',') {
+    if not label.is_empty() { tab.click(label) }
+    wait(500ms)
+  }
+
   tab.point_at(canvas, 640.0, 100.0)
   wait(4s)
   tab.press("space")
