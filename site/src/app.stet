@@ -40,7 +40,7 @@ view Welcome() {
     <p>
       "You are a breath of air inside a wheel of cheese. Wherever you drift, the blue wakes, and your wander ripens into the veins of a rose window."
     </p>
-    <button class="primary" autofocus on.click={session.switch_view()}>
+    <button class="primary" autofocus on.click={session.ask(:switch_view)}>
       <Icon name={icons.wind}/>"Drift in"
     </button>
   </section>

@@ -22,12 +22,6 @@ pub fn report(status: Status) {
   if status != @latest { @latest = status }
 }
 
-// The canvas takes the focus, so that Space calls the needle and doesn't press a button again.
-pub fn switch_view() {
-  ask(:switch_view)
-  Window.focus("stage")
-}
-
 pub fn ask_for_picture() { @wants_picture = true }
 
 pub fn take_wish_for_picture() -> Bool { replace(edit @wants_picture, false) }

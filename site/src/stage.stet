@@ -75,6 +75,7 @@ pub view Stage() {
     id="stage"
     role="application"
     tabindex="0"
+    autofocus={session.latest.hint != :welcome}
     aria-label="The cheese. The arrow keys drift, and Space pierces a dead end."
     on.mount={await animate(element)}
     on.pointerdown={controls.press(event)}

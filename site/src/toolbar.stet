@@ -1,4 +1,5 @@
 // The buttons, their keys, and the help.
+import browser
 import icons { Icon }
 import widgets/dialog
 import widgets/shortcuts { Command }
@@ -25,9 +26,12 @@ pub fn take_shortcut(event: KeyEvent) -> Bool {
 }
 
 fn choose(choice: Choice) {
+  // The canvas takes the focus, so that Space calls the needle and doesn't press a button again.
+  // `Window.focus` would wait for the next draw, by when a dialog may be in the way.
+  if session.latest.hint != :welcome { document.element("canvas#stage").focus() }
   match choice {
     :pierce => session.ask(:pierce)
-    :switch_view => session.switch_view()
+    :switch_view => session.ask(:switch_view)
     :save_picture => session.ask_for_picture()
     :new_wheel => start_new_wheel()
     :help => @shows_help = true
