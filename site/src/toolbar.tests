@@ -69,3 +69,17 @@ test "Space pierces after scrolling in, and after any of the buttons" {
   wait(2s)
   expect tab.texts(css("header p")) == ["Wheel 1 · 2 of 37 chambers open"]
 }
+
+test "the keys can stop the view partway out, as a scroll or a pinch can" {
+  set_time_limit(2m)
+  tab = drift_in()
+
+  // This is the heart's lit glass from up close, and a sealed chamber's from further off.
+  expect tab.color_at(canvas, 900.0, 440.0).r > 215
+  for _ in 0..2 { tab.press("-") }
+  wait(2s)
+  expect tab.is_visible("Pull back") and tab.color_at(canvas, 900.0, 440.0).r < 215
+  for _ in 0..2 { tab.press("+") }
+  wait(2s)
+  expect tab.color_at(canvas, 900.0, 440.0).r > 215
+}
