@@ -5,22 +5,29 @@ import widgets/dialog
 import widgets/shortcuts { Command }
 import ./session
 
-type Choice = pierce | switch_view | save_picture | new_wheel | help
+type Choice = pierce | switch_view | closer | further | save_picture | new_wheel | help
 
 const commands: List<Command<Choice>> = [
   Command { id: :pierce, label: "Pierce a dead end", keys: "p" },
   Command { id: :switch_view, label: "Pull back, or drift in", keys: "z" },
+  Command { id: :closer, label: "Go a little closer", keys: "plus" },
+  Command { id: :further, label: "Pull back a little", keys: "-" },
   Command { id: :save_picture, label: "Keep a picture", keys: "k" },
   Command { id: :new_wheel, label: "Start a new wheel", keys: "n" },
   Command { id: :help, label: "Show this help", keys: "?" },
 ]
+
+// On most keyboards + needs Shift, which makes it another shortcut. The help lists only one.
+const shifted_plus = Command { id: Choice.closer, label: "", keys: "shift+plus" }
+
+const zoom_step = 1.35
 
 var listener = shortcuts.Listener()
 var shows_help = false
 
 // Returns whether the key was a shortcut. Some layouts put one in a place that would drift.
 pub fn take_shortcut(event: KeyEvent) -> Bool {
-  choice = @listener.press(event, commands) else return false
+  choice = @listener.press(event, commands + [shifted_plus]) else return false
   if not event.repeat { choose(choice) }
   true
 }
@@ -32,6 +39,8 @@ fn choose(choice: Choice) {
   match choice {
     :pierce => session.ask(:pierce)
     :switch_view => session.ask(:switch_view)
+    :closer => session.ask(:zoom(zoom_step))
+    :further => session.ask(:zoom(1.0 / zoom_step))
     :save_picture => session.ask_for_picture()
     :new_wheel => start_new_wheel()
     :help => @shows_help = true
