@@ -74,6 +74,13 @@ pub spec fn has_not_faded(before: Mold, after: Mold) -> Bool {
   }
 }
 
+// Any blue that's new has all of its ripening still to come.
+spec fn has_woken_fresh(before: Mold, after: Mold) -> Bool {
+  every cell in 0..cell_count {
+    if before.vigor[cell] == 0 and after.vigor[cell] > 0 { after.woke_at[cell] == after.now }
+  }
+}
+
 pub proof fn blue_only_deepens(before: Mold, after: Mold, cell: Cell) {
   require has_not_faded(before, after)
 
@@ -90,7 +97,7 @@ pub fn Mold.give_air(edit self, cell: Cell, amount: u16) {
 
 // Lets one tick pass.
 pub fn Mold.grow(edit self) {
-  claim has_not_faded(old self, self)
+  claim has_not_faded(old self, self) and has_woken_fresh(old self, self)
   claim @air == old @air and @paste == old @paste and @now == old @now + 1
   claim every cell: Cell {
     if @air_at(cell) > 0 { @is_blue(cell) }
@@ -120,7 +127,7 @@ fn Mold.take_up_air(edit self, cell: Cell) {
 }
 
 fn Mold.spread_from(edit self, cell: Cell) {
-  claim has_not_faded(old self, self)
+  claim has_not_faded(old self, self) and has_woken_fresh(old self, self)
   claim @air == old @air and @paste == old @paste
 
   if not (0 < cell % side < side - 1 and 0 < cell / side < side - 1) { return }
@@ -138,7 +145,7 @@ fn Mold.spread_from(edit self, cell: Cell) {
 
 fn Mold.feed(edit self, cell: Cell, from: Cell, distance: u16) {
   proved require are_touching(cell, from) and 1 <= distance <= 3
-  claim has_not_faded(old self, self)
+  claim has_not_faded(old self, self) and has_woken_fresh(old self, self)
   claim @air == old @air and @paste == old @paste
 
   left = i32(@vigor[from]) - i32(distance) * (i32(@paste.firmness[cell]) + 1)
