@@ -7,7 +7,7 @@ import ./session
 
 type Choice = pierce | switch_view | closer | further | save_picture | new_wheel | help
 
-const commands: List<Command<Choice>> = [
+live commands: List<Command<Choice>> = [
   Command { id: :pierce, label: "Pierce a dead end", keys: "p" },
   Command { id: :switch_view, label: "Pull back, or drift in", keys: "z" },
   Command { id: :closer, label: "Go a little closer", keys: "plus" },
@@ -17,9 +17,6 @@ const commands: List<Command<Choice>> = [
   Command { id: :help, label: "Show this help", keys: "?" },
 ]
 
-// On most keyboards + needs Shift, which makes it another shortcut. The help lists only one.
-const shifted_plus = Command { id: Choice.closer, label: "", keys: "shift+plus" }
-
 const zoom_step = 1.35
 
 var listener = shortcuts.Listener()
@@ -27,7 +24,9 @@ var shows_help = false
 
 // Returns whether the key was a shortcut. Some layouts put one in a place that would drift.
 pub fn take_shortcut(event: KeyEvent) -> Bool {
-  choice = @listener.press(event, commands + [shifted_plus]) else return false
+  // On most keyboards + needs Shift, which would make it another shortcut.
+  pressed = KeyEvent { ..event, shift: event.shift and event.key != "+" }
+  choice = @listener.press(pressed, @commands) else return false
   if not event.repeat { choose(choice) }
   true
 }
@@ -99,7 +98,7 @@ pub view Help() {
       <p>
         "Dim chambers are sealed. Drift to a glint of gold at a dead end, and click, tap or press Space. The needle will open the chamber beyond."
       </p>
-      <shortcuts.Sheet commands={commands}/>
+      <shortcuts.Sheet commands={@commands}/>
       <footer><button on.click={@shows_help = false}>"Close"</button></footer>
     </dialog.Dialog>
   }
