@@ -76,7 +76,7 @@ pub fn Wander.exits(self, from: Size) -> List<Size> {
   exits
 }
 
-// A dead end stops being one once a needle has been through it, from either side.
+// A dead end can be pierced until there's a bore, from either side, to the spot beyond it.
 pub fn Wander.can_pierce(self, spot: Size) -> Bool {
   claim if result { @maze.spots[spot].is_dead_end() }
 
