@@ -54,6 +54,8 @@ pub type Game {
   }
 
 pub fn Game.new(number: WheelNumber, screen: Point) -> Game {
+  claim result.errand is :drifting
+
   wheel = Wheel(number)
   cheese = cheese_of(wheel) else panic("wheel {number} has a spot outside its chamber")
   Game { breath: Breath { at: cheese.wander.spot().at }, wheel, cheese, screen }
