@@ -103,17 +103,46 @@ pub fn Mold.grow(edit self) {
     if @air_at(cell) > 0 { @is_blue(cell) }
   }
 
+  @grow_from(@air.keys())
+}
+
+// The same, but only these cells take up their air.
+pub fn Mold.grow_from(edit self, sources: [Cell]) {
+  claim has_not_faded(old self, self) and has_woken_fresh(old self, self)
+  claim @air == old @air and @paste == old @paste and @now == old @now + 1
+  claim every cell in sources { @air_at(cell) == 0 or @is_blue(cell) }
+
   @now += 1
+  @spread()
+  for i, cell in sources {
+    invariant every done in sources[..i] { @air_at(done) == 0 or @is_blue(done) }
+
+    @take_up_air(cell)
+  }
+}
+
+// Grows at once all the blue that the air in these cells will ever pay for. Blue that was growing
+// already is left as it is, so the cells should be in chambers that have none.
+pub fn Mold.settle(edit self, sources: [Cell]) {
+  claim has_not_faded(old self, self)
+  claim @air == old @air and @paste == old @paste and @now == old @now
+
+  elsewhere = replace(edit @growing, [])
+  for cell in sources {
+    if @air.get(cell) is some(amount) and amount > @vigor[cell] { @strengthen(cell, amount, cell) }
+  }
+
+  while not @growing.is_empty() { @spread() }
+  @growing = elsewhere
+}
+
+fn Mold.spread(edit self) {
+  claim has_not_faded(old self, self) and has_woken_fresh(old self, self)
+  claim @air == old @air and @paste == old @paste and @now == old @now
+
   for cell in replace(edit @growing, []) {
     @is_growing[cell] = false
     @spread_from(cell)
-  }
-
-  aired = @air.keys()
-  for i, cell in aired {
-    invariant every done in aired[..i] { @air_at(done) == 0 or @is_blue(done) }
-
-    @take_up_air(cell)
   }
 }
 
@@ -143,7 +172,8 @@ fn Mold.spread_from(edit self, cell: Cell) {
   @feed(cell + side + 1, cell, 3)
 }
 
-fn Mold.feed(edit self, cell: Cell, from: Cell, distance: u16) {
+// Inlining this and `strengthen` doubles the speed of growth in a browser.
+inline fn Mold.feed(edit self, cell: Cell, from: Cell, distance: u16) {
   proved require are_touching(cell, from) and 1 <= distance <= 3
   claim has_not_faded(old self, self) and has_woken_fresh(old self, self)
   claim @air == old @air and @paste == old @paste
@@ -154,7 +184,7 @@ fn Mold.feed(edit self, cell: Cell, from: Cell, distance: u16) {
   }
 }
 
-fn Mold.strengthen(edit self, cell: Cell, vigor: u16, from: Cell) {
+inline fn Mold.strengthen(edit self, cell: Cell, vigor: u16, from: Cell) {
   proved require vigor > @vigor[cell]
   proved require @air.has(cell)
     or (are_touching(cell, from)

@@ -73,3 +73,23 @@ test "each cell ripens from when it woke, and more air doesn't make it young aga
   mold.wait(2 * ticks_to_ripen)
   expect mold.ripeness(middle) == ticks_to_ripen
 }
+
+test "settling gives at once the blue that waiting would, and holds up no other" {
+  chambers = List.filled_by(cell_count, cell => if cell % side < 720 { u8(0) } else { u8(1) })
+  firmness = List.filled_by(cell_count, cell => u8(4 + cell * cell % 71))
+  var slow = Mold(Paste { chambers, firmness })
+  left: List<Cell> = [middle, middle + 9, middle + 30 * side]
+  right: Cell = middle + 40
+  for i, cell in left { slow.give_air(cell, u16(900 * (i + 1))) }
+  slow.give_air(right, 3000)
+
+  var quick = copy slow
+  for tick in 0..600 {
+    slow.grow()
+    quick.grow_from([right])
+    if tick == 5 { quick.settle(left) }
+    expect quick.vigor[right..right + 50] == slow.vigor[right..right + 50]
+  }
+
+  expect quick.vigor == slow.vigor and slow.vigor.count(vigor => vigor > 0) > 1000
+}
