@@ -1,5 +1,6 @@
 // The one cheese that every view shows. It ties the air that the mold gets to the breath's walk.
 import ../wheel/shapes { points_along }
+import ./diary { Diary }
 import ./grid { Cell, cell_at }
 import ./maze { Maze, Spot }
 import ./mold { Mold, Paste, has_not_faded }
@@ -16,7 +17,7 @@ const most_air_in_hollow = 3000
 // A bore has no spots between its ends, so a breath leaves air at this spacing along it.
 const air_spacing = 8.0
 
-pub type Cheese { pub readonly wander: Wander, pub readonly mold: Mold }
+pub type Cheese { pub readonly wander: Wander, pub readonly mold: Mold, pub readonly diary: Diary }
   claim is_set_in(@wander.maze, @mold.paste)
   // There's air only where the breath has been.
   claim every cell, _ in @mold.air { is_on_walk(cell, @wander) }
@@ -55,7 +56,7 @@ pub fn Cheese.checked(take maze: Maze, take paste: Paste) -> Cheese? {
   wander = Wander(maze)
   var mold = Mold(paste)
   mold.give_air(cell_at(wander.spot().at), passing_air)
-  Cheese { wander, mold }
+  Cheese { wander, mold, diary: Diary() }
 }
 
 pub fn Cheese.step(edit self, to: Size) -> ignorable Bool {
@@ -73,6 +74,7 @@ pub fn Cheese.step(edit self, to: Size) -> ignorable Bool {
 
   from = @wander.at
   if not @wander.step(to) { return false }
+  @diary.note_step(to)
   (start, end) = (@wander.maze.spots[from], @wander.spot())
   @mold.give_air(cell_at(end.at), passing_air)
   if start.chamber == end.chamber { return true }
@@ -92,7 +94,9 @@ pub fn Cheese.pierce(edit self) -> ignorable Bool {
   claim identical(@mold, old @mold)
   claim @wander.at == old @wander.at and identical(@wander.visited, old @wander.visited)
 
-  @wander.pierce()
+  if not @wander.pierce() { return false }
+  @diary.note_piercing()
+  true
 }
 
 // Lets one tick pass, with the breath where it is.
@@ -104,6 +108,7 @@ pub fn Cheese.ripen(edit self) {
   most = if @wander.spot().is_in_hollow { most_air_in_hollow } else { most_air_in_crack }
   @mold.give_air(cell, u16(min(Int(@mold.air_at(cell)) + lingering_air, most)))
   @mold.grow()
+  @diary.note_tick()
 }
 
 // `Mold.thread` claims that the thread is all blue, and has no gap.

@@ -1,4 +1,5 @@
 import vectors { vec2 }
+import ./diary { moves_in }
 import ./grid { cell_count, line_at, side }
 import ./maze { row_of_three }
 
@@ -52,4 +53,12 @@ test "blue follows the breath through a wall, and doesn't go ahead of it" {
   expect cheese.step(3) and cheese.step(2)
   cheese.wait()
   expect cheese.height_of_blue(30.0) == 9
+}
+
+test "the diary has each move that was made, and none that was refused" {
+  var cheese = small_cheese() else panic("it's a sound cheese")
+  expect cheese.step(1) and not cheese.pierce() and cheese.step(2) and not cheese.step(3)
+  cheese.ripen()
+  expect cheese.pierce() and cheese.step(3)
+  expect moves_in(cheese.diary.marks) == [:step(1), :step(2), :wait(1), :pierce, :step(3)]
 }
