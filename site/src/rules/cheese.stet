@@ -104,10 +104,28 @@ pub fn Cheese.ripen(edit self) {
   claim identical(@wander, old @wander) and @mold.now == old @mold.now + 1
   claim every spot in @wander.visited { @mold.is_blue(cell_at(@wander.maze.spots[spot].at)) }
 
+  @linger()
+  @mold.grow()
+}
+
+// The same, but only these cells take up their air. This and `settle` are for retrace.stet.
+pub fn Cheese.ripen_from(edit self, sources: [Cell]) {
+  claim identical(@wander, old @wander) and @mold.now == old @mold.now + 1
+
+  @linger()
+  @mold.grow_from(sources)
+}
+
+pub fn Cheese.settle(edit self, sources: [Cell]) {
+  claim identical(@wander, old @wander)
+
+  @mold.settle(sources)
+}
+
+fn Cheese.linger(edit self) {
   cell = cell_at(@wander.spot().at)
   most = if @wander.spot().is_in_hollow { most_air_in_hollow } else { most_air_in_crack }
   @mold.give_air(cell, u16(min(Int(@mold.air_at(cell)) + lingering_air, most)))
-  @mold.grow()
   @diary.note_tick()
 }
 

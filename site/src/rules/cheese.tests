@@ -1,10 +1,10 @@
 import vectors { vec2 }
-import ./diary { moves_in }
+import ./diary { moves_in, ticks_to_settle }
 import ./grid { cell_count, line_at, side }
 import ./maze { row_of_three }
 
 // The row of three chambers, with a hollow at the first spot. A step to the side costs 200.
-fn small_cheese(second_wall: F64 = 45.0) -> Cheese? {
+fn small_cheese(second_wall: F64 = 45.0, firmness: u8 = 99) -> Cheese? {
   var spots = row_of_three()
   spots[0].is_in_hollow = true
   var chambers = List.filled(cell_count, u8(0))
@@ -13,7 +13,7 @@ fn small_cheese(second_wall: F64 = 45.0) -> Cheese? {
     chambers[row * side + line_at(second_wall)..(row + 1) * side].fill(2)
   }
 
-  paste = Paste { chambers, firmness: List.filled(cell_count, u8(99)) }
+  paste = Paste { chambers, firmness: List.filled(cell_count, firmness) }
   Cheese.checked(try Maze.checked(spots), paste)
 }
 
@@ -61,4 +61,12 @@ test "the diary has each move that was made, and none that was refused" {
   cheese.ripen()
   expect cheese.pierce() and cheese.step(3)
   expect moves_in(cheese.diary.marks) == [:step(1), :step(2), :wait(1), :pierce, :step(3)]
+}
+
+// wheel/paste.tests checks that no wheel's curd is softer than this.
+test "the largest bloom in the softest curd has stopped growing in the time that a save allows it" {
+  set_time_limit(2m)
+  var cheese = small_cheese(firmness: 4) else panic("it's a sound cheese")
+  for _ in 0..ticks_to_settle { cheese.ripen() }
+  expect cheese.mold.growing.is_empty() and cheese.height_of_blue(0.0) == 599
 }

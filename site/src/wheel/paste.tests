@@ -100,3 +100,6 @@ test "all the glass that a breath has gone over is blue, between its spots as we
     }
   }
 }
+
+// `ticks_to_settle` counts on this.
+test "no curd is softer than 4" { expect paste_of(Wheel(each(1, 2, 733))).firmness.min() == 4 }
