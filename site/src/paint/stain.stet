@@ -34,8 +34,10 @@ pub fn Stain.new(mold: Mold) -> Stain {
   }
 
   var stain = Stain { pen: new_pen(side, side), palette, patches: Map() }
+
+  // Going by when it woke keeps ripe blue from being painted again and again.
   for cell in 0..cell_count {
-    if mold.is_blue(cell) { stain.note_cell(cell, mold.now) }
+    if mold.is_blue(cell) { stain.note_cell(cell, mold.woke_at[cell]) }
   }
 
   stain
@@ -46,9 +48,10 @@ pub fn Stain.note_growth(edit self, mold: Mold) {
   for cell in mold.growing { @note_cell(cell, mold.now) }
 }
 
-fn Stain.note_cell(edit self, cell: Cell, now: Int) {
+fn Stain.note_cell(edit self, cell: Cell, tick: Int) {
   number = cell / side / patch_side * patches_across + cell % side / patch_side
-  @patches.get_or_insert(number, Patch {}).grew_at = now
+  edit patch = @patches.get_or_insert(number, Patch {})
+  patch.grew_at = max(patch.grew_at, tick)
 }
 
 pub fn Stain.draw(edit self, pen: Pen, mold: Mold) {

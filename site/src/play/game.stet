@@ -1,14 +1,16 @@
 // Everything that moves, and what a person can ask of it. Nothing here knows about the page.
 import ../rules/cheese { Cheese, has_only_aged }
+import ../rules/diary { moves_in }
 import ../rules/grid { Point }
 import ../rules/mold { Mold, ticks_a_second }
+import ../rules/retrace { retraced }
 import ../rules/wander { Wander }
 import ../wheel/paste { cheese_of }
 import ../wheel/shapes { distance, origin }
 import ../wheel/wheel { Wheel, WheelNumber }
 import ./breath { Breath }
 import ./camera { Camera, Frame }
-import ./needle { Needle }
+import ./needle { Needle, needles_of }
 import ./steering { bore_along, dead_end_near, dead_end_reach, route_to, route_toward }
 
 const seconds_a_tick: F64 = 1.0 / F64(ticks_a_second)
@@ -57,8 +59,31 @@ pub fn Game.new(number: WheelNumber, screen: Point) -> Game {
   claim result.errand is :drifting
 
   wheel = Wheel(number)
-  cheese = cheese_of(wheel) else panic("wheel {number} has a spot outside its chamber")
+  cheese = fresh_cheese(wheel)
   Game { breath: Breath { at: cheese.wander.spot().at }, wheel, cheese, screen }
+}
+
+// Goes on from a diary's marks, pulled back. It's none if the wheel doesn't allow their walk.
+pub fn Game.resumed(number: WheelNumber, marks: [u8], screen: Point) -> Game? {
+  claim if result is some(game) { game.errand is :drifting }
+
+  wheel = Wheel(number)
+  cheese = try retraced(fresh_cheese(wheel), moves_in(marks))
+  at = cheese.wander.spot().at
+  Game {
+    breath: Breath { at },
+    needles: needles_of(cheese.wander),
+    seconds: F64(cheese.mold.now) * seconds_a_tick,
+    has_begun: true,
+    camera: Camera { focus: at },
+    wheel,
+    cheese,
+    screen,
+  }
+}
+
+fn fresh_cheese(wheel: Wheel) -> Cheese {
+  cheese_of(wheel) else panic("wheel {wheel.number} has a spot outside its chamber")
 }
 
 pub fn Game.frame(self) -> Frame { @camera.frame(@screen) }

@@ -1,6 +1,7 @@
 import random { Rng }
 import vectors { vec2 }
 import ../rules/cheese { travel }
+import ../rules/retrace { expect_same_cheese }
 import ../wheel/shapes { distance, polar }
 
 const screen_middle: Point = vec2(640.0, 400.0)
@@ -234,4 +235,40 @@ test "whatever is asked and then left alone, the breath comes to rest" {
   }
 
   expect game.needles.size > 2
+}
+
+// The ticket's first walk.
+pub fn after_first_walk(number: WheelNumber) -> Game {
+  var game = close_game(number)
+  game.handle(:aim(:heading(vec2(0.0, -1.0))))
+  game.wait(5)
+  game.handle(:aim(:nowhere))
+  game.handle(:pierce)
+  game.wait(5)
+  game
+}
+
+test "a game resumes pulled back, and a minute later is just as if the breath had rested" {
+  set_time_limit(5m)
+  var game = after_first_walk(7)
+  game.handle(:aim(:place(game.wheel.chambers[1].hollow.at)))
+  game.wait(13)
+  expect game.cheese.wander.spot().is_in_hollow and game.cheese.wander.spot().chamber == 1
+
+  var back = Game.resumed(7, game.cheese.diary.marks, game.screen) else panic("it's a real walk")
+  expect_same_cheese(back.cheese, game.cheese)
+  expect back.camera.distance == 1.0 and back.breath.at == game.breath.at
+  expect [0, 1, 2].map(chamber => back.light_in(u8(chamber))) == [1.0, 1.0, 0.0]
+  expect back.needles == [Needle { ..game.needles[0], unseals: none, lands_at: -60.0 }]
+
+  end = game.cheese.mold.now + 1200
+  while game.cheese.mold.now < end {
+    game.advance(0.01, _ => {})
+  }
+
+  for _ in 0..6001 {
+    back.advance(0.01, _ => {})
+  }
+
+  expect_same_cheese(back.cheese, game.cheese)
 }

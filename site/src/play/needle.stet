@@ -18,18 +18,28 @@ pub data Needle {
   lands_at: F64,
 }
 
-// A needle for the dead end that the breath is at. It comes from the nearer side of the rind.
+// A needle for the dead end that the breath is at.
 pub fn Needle.aimed(wander: Wander, now: F64) -> Needle? {
   if not wander.can_pierce(wander.at) { return none }
   beyond = wander.maze.spots[try wander.spot().beyond]
-  (here, there) = (wander.spot().at, beyond.at)
+  unseals: u8? = if wander.is_sealed_beyond(wander.at) { beyond.chamber } else { none }
+  Needle.through(wander.spot().at, beyond.at, unseals, now + seconds_going_in)
+}
+
+// The needles that made a wander's bores, so long ago that only their faint shafts are left.
+pub fn needles_of(wander: Wander) -> List<Needle> {
+  wander.bores.map((end, beyond) => Needle.through(wander.place_of(end), wander.place_of(beyond), none, -60.0))
+}
+
+// It comes from the nearer side of the rind.
+fn Needle.through(here: Point, there: Point, unseals: u8?, lands_at: F64) -> Needle {
   (bore_start, tip) = if there.length() > here.length() { (there, here) } else { (here, there) }
   Needle {
     entry: on_rind(tip, (bore_start - tip).normalize_or_zero()),
     bore_start,
     tip,
-    unseals: if wander.is_sealed_beyond(wander.at) { beyond.chamber } else { none },
-    lands_at: now + seconds_going_in,
+    unseals,
+    lands_at,
   }
 }
 
