@@ -1,0 +1,22 @@
+pub fn save_at(saved_at: Stamp) -> Save {
+  Save {
+    marks: [76, 77, 208],
+    awaits_needle: false,
+    open_count: 2,
+    chamber_count: 37,
+    picture: [],
+    saved_at,
+  }
+}
+
+test "a save reads back, but not if it's cut short anywhere" (save: Save) {
+  text = save.text()
+  expect Save.read(text) == save
+  for size in 0..text.size { expect Save.read(text.first_bytes(size)) is none }
+}
+
+test "nor if its walk or its counts have been damaged" {
+  text = save_at(5).text()
+  (was, now) = each(("TE3Q", "TE3R"), ("TE3Q", ""), (":2,", ":3,"), (":37,", ":2,"))
+  expect text.contains(was) and Save.read(text.replace(was, now)) is none
+}
