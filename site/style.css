@@ -42,6 +42,17 @@ header.plaque {
   p { margin: 0; font-size: 0.8rem; color: var(--dim-cream) }
 }
 
+.notice {
+  top: 5.25rem;
+  left: var(--edge);
+  max-width: min(17rem, 100% - 2 * var(--edge));
+  margin: 0;
+  padding: 0.55rem 0.9rem;
+  border: 1px solid #e9b45580;
+  font-size: 0.85rem;
+  pointer-events: none;
+}
+
 .toolbar { top: var(--edge); right: var(--edge); display: flex; gap: 0.25rem; padding: 0.35rem }
 
 .hint {

@@ -4,12 +4,16 @@ import widgets/dialog
 import widgets/toasts
 import widgets/tooltips
 import ./controls
+import ./keeper
 import ./session
 import ./stage { Stage }
 import ./toolbar { Help, Toolbar }
 
-// The page only moves to another wheel once the person has agreed to lose their blue.
-claim before session.change_wheel() { dialog.confirm returned true }
+// The page only moves to another wheel once the wander is safe, or the person has agreed to lose
+// it.
+claim before session.change_wheel(_) {
+  last keeper.save() returned true or dialog.confirm returned true
+}
 
 view Page() {
   <main
@@ -23,6 +27,9 @@ view Page() {
     } else {
       <Heading/>
       <Toolbar/>
+    }
+    if keeper.standing != :kept {
+      <p class="notice plaque" role="alert">{keeper.standing.words}</p>
     }
     <p class="hint" class.silent={session.latest.hint.words.is_empty()} role="status">
       {session.latest.hint.words}
@@ -50,7 +57,10 @@ view Heading() {
   <header class="plaque">
     <h1>"A Window of Blue Cheese"</h1>
     <p>
-      "Wheel {session.wheel_number} · {session.latest.open_count} of {session.latest.chamber_count} chambers open"
+      "Wheel {session.wheel_number}"
+      if session.latest.hint != :fetching {
+        " · {session.latest.open_count} of {session.latest.chamber_count} chambers open"
+      }
     </p>
   </header>
 }

@@ -53,9 +53,10 @@ test "lingering in a hollow fills it with pale tufts" {
   expect chord.any(x => tab.color_at(canvas, x, 452.0).b > 170)
 }
 
-test "the page asks before a reload loses a wander in the first chamber" {
+test "the page asks before a reload loses a wander in the first chamber that it can't save" {
   set_time_limit(2m)
   tab = drift_in()
+  tab.set_storage_full(true)
   tab.point_at(canvas, 640.0, 100.0)
   wait(4s)
   tab.reload()

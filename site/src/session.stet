@@ -1,18 +1,32 @@
 // What passes between the page and the game. The game itself belongs to the stage's frame loop. In
 // a var its millions of cells would be copied at every tick, in case a panic had to be undone.
 import router
+import widgets/dialog
+import ./keeper
+import ./keeping/shelf { Niche, wheels_other_than }
+import ./keeping/store
 import ./play/game { Request }
 import ./play/status { Status }
-import ./wheel/wheel { WheelNumber, wheel_count }
+import ./wheel/wheel { WheelNumber }
 
 pub var wheel_number = first_number()
 pub var latest = Status {}
 var requests: List<Request> = []
 var wants_picture = false
+var wants_save = false
 
 fn first_number() -> WheelNumber {
-  WheelNumber.of(router.query("wheel")?.to_int() else 0) else (1 + Random.below(wheel_count))
+  if WheelNumber.of(router.query("wheel")?.to_int() else 0) is some(named) { return named }
+  store.niches().first_where(Niche.is_sound)?.wheel else random_wheel(store.wheels())
 }
+
+// The cellar never holds so many that no wheel is left, unless it has been filled by hand.
+fn random_wheel(taken: [WheelNumber]) -> WheelNumber {
+  others = wheels_other_than(taken)
+  if others.is_empty() { 1 } else { others[Random.below(others.size)] }
+}
+
+pub fn new_wheel() -> WheelNumber { random_wheel(store.wheels() + [@wheel_number]) }
 
 pub fn ask(take request: Request) { @requests.push(request) }
 
@@ -26,17 +40,40 @@ pub fn ask_for_picture() { @wants_picture = true }
 
 pub fn take_wish_for_picture() -> Bool { replace(edit @wants_picture, false) }
 
-// Picks any wheel but this one.
-pub fn change_wheel() {
-  @wheel_number = 1 + (@wheel_number + Random.below(wheel_count - 1)) % wheel_count
-  @latest = Status {}
-  @requests = []
-  router.replace("?wheel={@wheel_number}")
+pub fn take_wish_to_save() -> Bool { replace(edit @wants_save, false) }
+
+// Saves the wander with a fresh picture, which only the frame loop can paint.
+pub fn save_afresh() {
+  @wants_save = true
+  _ = await Window.next_frame()
 }
 
-// A wander isn't saved, so a reload would lose it.
-task guard_the_wander {
-  run while @latest.has_wander_to_lose
+pub action go_to(wheel: WheelNumber) {
+  skip if running
 
-  await router.ask_before_leaving("Leave this cheese? Its blue will be lost.")
+  await save_afresh()
+  detail = "It isn't being kept, so what hasn't been saved will be lost."
+  if keeper.save()
+      or await dialog.confirm(
+        "Leave this wander?",
+        detail: detail,
+        accept: "Leave it",
+        decline: "Stay in this one",
+      ) {
+    change_wheel(wheel)
+  }
+}
+
+pub fn change_wheel(wheel: WheelNumber) {
+  keeper.let_go()
+  @wheel_number = wheel
+  @latest = Status {}
+  @requests = []
+}
+
+// The address always names the wheel, so that a reload comes back to it whatever other tabs save.
+task name_the_wheel {
+  restart on @wheel_number
+
+  router.replace("?wheel={@wheel_number}")
 }

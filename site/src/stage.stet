@@ -1,13 +1,16 @@
 // The canvas, its frames, and the pointer on it.
 import browser
 import vectors { vec2 }
+import worker
 import widgets/toasts
 import ./controls
+import ./keeper
 import ./paint/scene { Scene }
 import ./play/game { Game }
-import ./play/status { status_of }
+import ./play/status { Status, status_of }
 import ./rules/grid { Point }
 import ./session
+import ./wheel/wheel { WheelNumber }
 
 // A hidden tab gets no frames, and a longer gap than this is taken to be a pause.
 const longest_frame_ms = 250.0
@@ -15,24 +18,59 @@ const longest_frame_ms = 250.0
 // More pixels than this would slow the painting, and look no better.
 const most_pixels = 4_200_000.0
 
+const ms_between_saves = 3000.0
+
 // A browser wipes all its canvases when its graphics restart, including those that the scene keeps.
 var was_wiped = false
 
+// The wheel's kept wander, or else a fresh one.
+fn open_game(wheel: WheelNumber) -> Game {
+  screen = screen_size()
+  save = keeper.take_up(wheel) else return Game(wheel, screen)
+  session.report(Status { hint: :fetching })
+
+  // This can take a few seconds, so a worker does it if there's one to be had.
+  marks = save.marks
+  resumed = await worker.run(() => Game.resumed(wheel, marks, screen))
+    else Game.resumed(wheel, marks, screen)
+  game = resumed else {
+    keeper.spoil()
+    return Game(wheel, screen)
+  }
+
+  if save.awaits_needle { session.ask(:pierce) }
+  game
+}
+
 fn animate(canvas: HTMLCanvasElement) {
   // One game lasts as long as the canvas does.
-  claim before Game.new(_, _) { not Game.new called }
+  claim before open_game(_) { not open_game called }
+  claim never uses Game.new except [open_game]
+  claim never uses Game.resumed except [open_game]
 
   pen = canvas.get_context("2d", alpha: false) else return
-  var game = Game(session.wheel_number, screen_size()), scene = Scene(game)
+  var game = await open_game(session.wheel_number), scene = Scene(game)
   canvas.on_contextrestored(_ => @was_wiped = true)
   var last_frame = await Window.next_frame()
-  loop {
+  var next_save = last_frame + ms_between_saves
+
+  // The first miniature has glass to paint, which would be a stutter if it came later.
+  fit(canvas, game.screen)
+  scene.paint(pen, game)
+  keeper.note_picture(scene.miniature(game))
+  while game.wheel.number == session.wheel_number {
     if replace(edit @was_wiped, false) { scene = Scene(game) }
     game.screen = screen_size()
     fit(canvas, game.screen)
     scene.paint(pen, game)
     if session.take_wish_for_picture() { download(scene.portrait(game), game.wheel.number) }
     session.report(status_of(game))
+    keeper.note(game)
+    if (session.take_wish_to_save() or last_frame >= next_save) and keeper.has_news() {
+      keeper.note_picture(scene.miniature(game))
+      keeper.save()
+      next_save = last_frame + ms_between_saves
+    }
 
     now = await Window.next_frame()
     for request in session.take_requests() { game.handle(request) }

@@ -41,22 +41,8 @@ fn choose(choice: Choice) {
     :closer => session.ask(:zoom(zoom_step))
     :further => session.ask(:zoom(1.0 / zoom_step))
     :save_picture => session.ask_for_picture()
-    :new_wheel => start_new_wheel()
+    :new_wheel => session.go_to(session.new_wheel())
     :help => @shows_help = true
-  }
-}
-
-action start_new_wheel() {
-  skip if running
-
-  detail = "This one and all its blue will be gone. You may want to keep a picture first."
-  if await dialog.confirm(
-    "Start a new wheel?",
-    detail: detail,
-    accept: "Start a new wheel",
-    decline: "Stay in this one",
-  ) {
-    session.change_wheel()
   }
 }
 

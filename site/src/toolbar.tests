@@ -1,5 +1,5 @@
 import test_tabs { becomes_true, css, wait }
-import ./visit { canvas, drift_in, is_curd, is_sea_green, open_wheel }
+import ./visit { canvas, drift_in, hold_up, is_curd, is_sea_green, open_wheel }
 
 with test_tabs
 
@@ -13,17 +13,13 @@ test "a picture of the window can be kept" {
   expect picture.body.be32(16) == 2400 and picture.body.size > 1_000_000
 }
 
-test "a new wheel has no blue, and comes only when that's confirmed" {
+test "a new wheel has no blue" {
   set_time_limit(2m)
   tab = open_wheel()
   wait(5s)
-  tab.press("n")
-  tab.click("Stay in this one")
-  wait(500ms)
   expect tab.address() == "/?wheel=1" and is_sea_green(tab.color_at(canvas, 649.0, 368.0))
   tab.press("n")
-  tab.click("Start a new wheel")
-  wait(500ms)
+  wait(1s)
   color = tab.color_at(canvas, 649.0, 368.0)
   expect tab.address() != "/?wheel=1" and color.r >= color.g
 }
@@ -48,7 +44,7 @@ test "it can be played by keys alone, and a key that's let go during the help is
   wait(500ms)
   expect tab.is_visible("Click or tap the window to drift back in.")
   tab.reload()
-  expect tab.browser_messages() == ["Leave site?"]
+  expect tab.browser_messages() == []
 }
 
 test "Space pierces after scrolling in, and after any of the buttons" {
@@ -56,6 +52,10 @@ test "Space pierces after scrolling in, and after any of the buttons" {
   tab = open_wheel()
   for _ in 0..8 { tab.scroll_by(canvas, 0.0, -200.0) }
   wait(2s)
+
+  // New wheel only asks when there's a step that can't be saved.
+  tab.set_storage_full(true)
+  hold_up(tab, 500ms)
   labels =
     each("", "Pull back,Drift in", "Keep a picture", "New wheel,Stay in this one", "Help,Close")
   for label in labels.split(',') {

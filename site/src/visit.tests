@@ -1,16 +1,55 @@
-// Helpers for the page's tests. They all use wheel 1, which has 37 chambers, and a crack that runs
+// Helpers for the page's tests. Most use wheel 1, which has 37 chambers, and a crack that runs
 // straight up and down through its heart.
 import test_tabs { BrowserTab, TestColor, css, open_blank_tab, wait }
 
 pub const canvas = css("canvas")
 
-pub fn open_wheel() -> BrowserTab {
+pub fn blank_tab() -> BrowserTab {
   tab = open_blank_tab()
   tab.set_frame_rate(4)
-  tab.visit("/?wheel=1")
-  wait(500ms)
   tab
 }
+
+pub fn open_wheel(number: Int = 1) -> BrowserTab {
+  tab = blank_tab()
+  visit_wheel(tab, number)
+  tab
+}
+
+pub fn visit_wheel(tab: BrowserTab, number: Int) {
+  tab.visit("/?wheel={number}")
+  wait(500ms)
+}
+
+pub fn reload(tab: BrowserTab) {
+  tab.reload()
+  wait(500ms)
+}
+
+pub fn hold_up(tab: BrowserTab, time: Duration) {
+  tab.key_down("up")
+  wait(time)
+  tab.key_up("up")
+}
+
+// On wheels 1 and 7 this opens a second chamber, and after that a third.
+pub fn take_first_walk(tab: BrowserTab) {
+  tab.click("Drift in")
+  wait(2s)
+  pierce_above(tab)
+}
+
+pub fn pierce_above(tab: BrowserTab) {
+  hold_up(tab, 5s)
+  tab.press("p")
+  wait(5s)
+}
+
+pub fn heading(tab: BrowserTab) -> Text { tab.texts(css("header.plaque p")).join("") }
+
+pub fn notice(tab: BrowserTab) -> Text { tab.texts(css(".notice")).join("") }
+
+pub fn stored(tab: BrowserTab, wheel: Int) -> Text? { tab.stored(:unsent, "cellar/{wheel}") }
 
 pub fn drift_in() -> BrowserTab {
   tab = open_wheel()

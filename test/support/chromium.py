@@ -30,7 +30,8 @@ class QuietFiles(http.server.SimpleHTTPRequestHandler):
 
 
 class Tab:
-    def __init__(self, browser):
+    def __init__(self, browser, site):
+        self.site = site
         self.browser, self.unread, self.last_id, self.session = browser, b"", 0, {}
         target = self.call("Target.createTarget", url="about:blank")
         self.session = self.call("Target.attachToTarget", flatten=True, **target)
@@ -63,6 +64,16 @@ class Tab:
 
     def words(self):
         return self.run("document.body.innerText")
+
+    def saves(self):
+        return self.run("Object.keys(localStorage).filter(key => key.includes('cellar/'))")
+
+    def visit(self, query):
+        self.send("Page.navigate", url=self.site + query)
+        self.next_message(lambda message: message.get("method") == "Page.frameNavigated"
+                          and message["params"]["frame"]["url"].startswith(self.site))
+        self.next_message(lambda message: message.get("method") == "Page.loadEventFired")
+        self.wait(1)
 
     def wait(self, seconds):
         self.run(f"passFrames({4 * seconds}, 250)")
@@ -101,18 +112,14 @@ def open_wheel(first_script=""):
         time_limit = threading.Timer(600, browser.kill)
         time_limit.start()
         try:
-            tab = Tab(browser)
+            tab = Tab(browser, f"http://127.0.0.1:{server.server_port}/")
             tab.call("Page.enable")
             tab.call("Page.addScriptToEvaluateOnNewDocument", source=FRAMES + first_script)
             tab.call(
                 "Emulation.setDeviceMetricsOverride",
                 width=640, height=400, deviceScaleFactor=1, mobile=False,
             )
-            tab.send("Page.navigate", url=f"http://127.0.0.1:{server.server_port}/?wheel=1")
-            tab.next_message(lambda message: message.get("method") == "Page.frameNavigated"
-                             and "wheel" in message["params"]["frame"]["url"])
-            tab.next_message(lambda message: message.get("method") == "Page.loadEventFired")
-            tab.wait(1)
+            tab.visit("?wheel=1")
             yield tab
         finally:
             time_limit.cancel()

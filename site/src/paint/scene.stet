@@ -1,5 +1,6 @@
 // Paints the cheese. The close view and the distant window both come from `paint_cheese`.
 import browser
+import codec
 import vectors { vec2 }
 import ../play/camera { Camera, Frame }
 import ../play/game { Game }
@@ -18,6 +19,7 @@ import ./tiles { Layer }
 import ./wisp { paint_wisp }
 
 const portrait_pixels = 2400
+const miniature_pixels = 240
 
 pub type Scene {
   glass: Glass,
@@ -27,6 +29,7 @@ pub type Scene {
   beam: HTMLCanvasElement,
   cave: HTMLCanvasElement,
   radiance: Radiance,
+  small_pen: Pen,
 }
 
 pub fn Scene.new(game: Game) -> Scene {
@@ -38,6 +41,7 @@ pub fn Scene.new(game: Game) -> Scene {
     beam: new_beam(),
     cave: new_cave(),
     radiance: Radiance(),
+    small_pen: new_pen(miniature_pixels, miniature_pixels),
   }
 }
 
@@ -54,6 +58,14 @@ pub fn Scene.portrait(edit self, game: Game) -> HTMLCanvasElement {
   frame = Camera {}.frame(vec2(1.0, 1.0) * F64(portrait_pixels))
   @paint_cheese(pen, game, frame, tile_budget: Int.max_value())
   pen.canvas
+}
+
+// The whole window as a small JPEG, for the cellar. It's empty if the browser won't make one.
+pub fn Scene.miniature(edit self, game: Game) -> List<u8> {
+  frame = Camera {}.frame(vec2(1.0, 1.0) * F64(miniature_pixels))
+  @paint_cheese(@small_pen, game, frame)
+  address = @small_pen.canvas.to_data_url("image/jpeg", 0.8).as_text() else return []
+  codec.from_base64(address.cut(',').1 else "") else []
 }
 
 fn Scene.paint_cheese(edit self, pen: Pen, game: Game, frame: Frame, tile_budget: Int = 1) {

@@ -86,6 +86,8 @@ fn fresh_cheese(wheel: Wheel) -> Cheese {
   cheese_of(wheel) else panic("wheel {wheel.number} has a spot outside its chamber")
 }
 
+pub fn Game.has_stepped(self) -> Bool { @cheese.wander.visited.size > 1 }
+
 pub fn Game.frame(self) -> Frame { @camera.frame(@screen) }
 
 // This is 0 in a sealed chamber, and rises to 1 once it has been opened.

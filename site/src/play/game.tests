@@ -12,6 +12,8 @@ pub fn close_game(number: WheelNumber = 1) -> Game {
   game
 }
 
+pub fn pull_back_from_breath(edit game: Game) { game.camera = Camera { focus: game.breath.at } }
+
 fn Game.wait(edit self, seconds: Int, frame_rate: Int = 10) {
   for _ in 0..seconds * frame_rate {
     @advance(1.0 / F64(frame_rate), _ => {})

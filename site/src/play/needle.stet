@@ -28,7 +28,9 @@ pub fn Needle.aimed(wander: Wander, now: F64) -> Needle? {
 
 // The needles that made a wander's bores, so long ago that only their faint shafts are left.
 pub fn needles_of(wander: Wander) -> List<Needle> {
-  wander.bores.map((end, beyond) => Needle.through(wander.place_of(end), wander.place_of(beyond), none, -60.0))
+  wander.bores.map(
+    (end, beyond) => Needle.through(wander.place_of(end), wander.place_of(beyond), none, -60.0)
+  )
 }
 
 // It comes from the nearer side of the rind.

@@ -3,6 +3,7 @@ import ./game { Game }
 
 pub table Hint | words: Str {
   welcome      | ""
+  fetching     | "Bringing your wander up from the cellar…"
   quiet        | ""
   drift        | "Point, and you'll drift that way along the cracks."
   seek         | "Follow a crack to a glint of gold."
@@ -17,7 +18,6 @@ pub table Hint | words: Str {
 
 pub data Status {
   is_pulled_back: Bool = true,
-  has_wander_to_lose: Bool = false,
   open_count: Int = 0,
   chamber_count: Int = 0,
   hint: Hint = :welcome,
@@ -26,7 +26,6 @@ pub data Status {
 pub fn status_of(game: Game) -> Status {
   Status {
     is_pulled_back: game.camera.is_pulled_back(),
-    has_wander_to_lose: game.cheese.wander.visited.size > 1,
     open_count: game.cheese.wander.open_chambers.size,
     chamber_count: game.wheel.chambers.size,
     hint: hint_for(game),

@@ -53,16 +53,16 @@ test "someone who only points and pierces can open every chamber" {
   expect status_of(game).chamber_count == chamber_count
 }
 
-test "there's a wander to lose from the breath's first step on, and not before" {
+test "there's a wander to keep from the breath's first step on, and not before" {
   var game = close_game()
   _ = hint_after(edit game, 1.0)
-  expect not status_of(game).has_wander_to_lose
+  expect not game.has_stepped()
   game.handle(:aim(each(Aim.pixel(vec2(640.0, 360.0)), Aim.heading(vec2(1.0, 0.0)))))
   for frame in 0..24 {
     if frame == 8 { game.handle(:aim(:place(vec2(0.0, 0.0)))) }
     _ = hint_after(edit game, 0.25)
-    expect status_of(game).has_wander_to_lose == (game.cheese.mold.air.size > 1)
+    expect game.has_stepped() == (game.cheese.mold.air.size > 1)
   }
 
-  expect game.cheese.wander.at == 0 and status_of(game).has_wander_to_lose
+  expect game.cheese.wander.at == 0 and game.has_stepped()
 }

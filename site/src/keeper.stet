@@ -1,0 +1,76 @@
+// Keeps the wander that's on the stage.
+import browser
+import ./keeping/hold { Hold }
+import ./keeping/save { Save, Stamp }
+import ./keeping/shelf { stamp_after }
+import ./keeping/store
+import ./play/game { Game }
+import ./wheel/wheel { WheelNumber }
+
+var hold: Hold? = none
+pub live standing = @hold?.standing else :kept
+
+// The wander as of the last frame, from its first step on. A page that's going gets no more frames,
+// so this has to be at hand. Its picture is the one from the last regular save.
+var draft: Save? = none
+var picture: List<u8> = []
+
+var last_saved: Save? = none
+var least_stamp: Stamp = 0
+
+// Takes up a wheel, and returns its save if it has one that can be read.
+pub fn take_up(wheel: WheelNumber) -> Save? {
+  @least_stamp = stamp_after(store.niches())
+  stored = store.read(wheel)
+  @hold = Hold(wheel, stored)
+  found = Save.read(try stored)
+  if found is none { spoil() }
+  found
+}
+
+pub fn let_go() { (@hold, @draft, @last_saved) = (none, none, none) }
+
+pub fn spoil() {
+  if edit @hold is some(held) { held.spoil() }
+}
+
+pub fn note_picture(take jpeg: List<u8>) { @picture = jpeg }
+
+pub fn note(game: Game) {
+  if not game.has_stepped() { return }
+  @draft = Save {
+    marks: game.cheese.diary.marks,
+    awaits_needle: game.errand is :awaiting_needle(_),
+    open_count: u8(game.cheese.wander.open_chambers.size),
+    chamber_count: u8(game.wheel.chambers.size),
+    picture: [],
+    saved_at: 0,
+  }
+}
+
+// A diary stops growing once a resting breath's blue is all ripe, and so the saving stops too.
+pub fn has_news() -> Bool { @draft != @last_saved }
+
+// Returns false if leaving now would lose something.
+pub fn save() -> ignorable Bool {
+  if not has_news() { return true }
+  wander = @draft else return true
+  var held = @hold else return true
+  if held.try_for_place(store.wheels().size) {
+    saved_at = max(Stamp.of(Clock.now().ms()) else 0, @least_stamp)
+    text = Save { ..wander, picture: @picture, saved_at }.text()
+    held.note_write(text, store.write(held, text))
+  }
+
+  @hold = held
+  if held.standing == :kept { @last_saved = wander }
+  held.standing == :kept
+}
+
+// A phone may drop a hidden tab with no more warning than that it was hidden.
+task save_on_leaving {
+  window.on_beforeunload(event => if not save() { event.prevent_default() })
+  window.on_pagehide(_ => save())
+  document.on_visibilitychange(_ => save())
+  await until false
+}

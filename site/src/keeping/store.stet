@@ -1,0 +1,30 @@
+// The saves in the browser's storage. Each has a key of its own, so that none can harm another.
+//
+// A text is written at once, so it can be saved as the page goes, which a file can't. Only the
+// `:unsent` area outlasts a browser that's killed.
+import ../wheel/wheel { WheelNumber }
+import ./hold { Hold }
+import ./save { Save }
+import ./shelf { Niche, latest_first }
+
+pub const prefix = "cellar/"
+
+fn key_of(wheel: WheelNumber) -> Text { "{prefix}{wheel}" }
+
+pub fn read(wheel: WheelNumber) -> Text? { Storage.get(:unsent, key_of(wheel)) }
+
+pub fn wheels() -> List<WheelNumber> {
+  Storage.keys(:unsent).filter_map(key => {
+    wheel = try WheelNumber.of(try (try key.strip_prefix(prefix)).to_int())
+    if key == key_of(wheel) { wheel } else { none }
+  })
+}
+
+pub fn niches() -> List<Niche> {
+  latest_first(wheels().filter_map(wheel => Niche { wheel, save: Save.read(try read(wheel)) }))
+}
+
+// This only replaces the save that the hold has seen, and returns whether it did.
+pub fn write(hold: Hold, text: Str) -> Bool {
+  Storage.set_if_unchanged(:unsent, key_of(hold.wheel), hold.seen, text)
+}
