@@ -81,6 +81,98 @@ header.plaque {
   em { color: #8db8ff; white-space: nowrap }
   p { margin: 1rem 0 1.5rem; font: 1.05rem/1.55 var(--serif); color: var(--dim-cream) }
   button { min-height: 2.75rem; padding-inline: 1.4rem; font-size: 1rem }
+  .ghost { padding-inline: 1rem }
+}
+
+/* The cellar is a wall of the cave, with a lit arch for each wander. */
+dialog.cellar {
+  width: min(60rem, 100% - var(--edge));
+  max-width: none;
+  min-height: min(26rem, 80dvh);
+  max-height: calc(100dvh - 2 * var(--edge));
+  padding: 0 clamp(0.75rem, 3vw, 2rem) 1.5rem;
+  overflow: hidden auto;
+  overscroll-behavior: contain;
+  scroll-padding: 5rem 0 1rem;
+  border: 1px solid #3a2a1e;
+  border-radius: 28px 28px 10px 10px;
+  outline: none;
+  color: var(--cream);
+  background:
+    radial-gradient(110% 100% at 50% 20%, #ff9a4018, #06070c60 60%, #06070cd0),
+    url(./stones.svg) local,
+    #120d0d;
+  box-shadow: 0 0 0 6px #0b090a, 0 0 90px #ff9a4022;
+
+  &::backdrop { background: #06070cc8 }
+
+  header {
+    position: sticky;
+    top: 0;
+    z-index: 1;
+    display: flex;
+    align-items: baseline;
+    gap: 0.9rem;
+    margin: 0 calc(-1 * clamp(0.75rem, 3vw, 2rem));
+    padding: 1rem clamp(0.75rem, 3vw, 2rem) 0.75rem;
+    background: #1c1411f0;
+    border-bottom: 1px solid #3a2a1e;
+
+    h2 { flex: none; margin: 0; font: 1.5rem var(--serif) }
+    p { flex: 1; margin: 0; font-size: 0.8rem }
+  }
+
+  .bare {
+    max-width: 26rem;
+    margin: 6rem auto 1.5rem;
+    font: italic 1.1rem/1.55 var(--serif);
+    text-align: center;
+  }
+
+  ul {
+    display: grid;
+    grid-template-columns: repeat(auto-fill, minmax(8.5rem, 1fr));
+    gap: 1.25rem 1rem;
+    margin: 1.25rem 0 0;
+    padding: 0;
+    list-style: none;
+  }
+
+  li { position: relative; margin: 0 }
+  .plain { display: grid; grid-template-columns: 100%; gap: 0; width: 100%; padding: 0; text-align: left }
+  .icon { position: absolute; right: 0; bottom: 0; width: 2.75rem; height: 2.75rem }
+  strong { margin: 0.4rem 0 0 0.3rem; font: 1.05rem/1.3 var(--serif) }
+  small { margin-left: 0.3rem; color: var(--dim-cream) }
+
+  .arch {
+    position: relative;
+    display: grid;
+    place-items: center;
+    aspect-ratio: 1;
+    border: solid #33261e;
+    border-width: 4px 4px 8px;
+    border-bottom-color: #4a3626;
+    border-radius: 50% 50% 4px 4px;
+    background: var(--cave);
+    color: #6b5a48;
+
+    img { position: absolute; width: 100%; height: 100%; border-radius: 50% 50% 0 0 }
+    svg { width: 45%; height: 45%; stroke-width: 1 }
+
+    .gold-mark {
+      position: absolute;
+      right: 0.2rem;
+      bottom: 0.2rem;
+      width: 1.9rem;
+      height: 1.9rem;
+      color: #b8680c;
+      fill: #ffd45c;
+      filter: drop-shadow(0 0 6px #ffb02e);
+    }
+  }
+
+  .plain:hover .arch { border-color: #8a6a42 }
+  .here .arch { border-color: #7a5a34; box-shadow: 0 0 22px #ffb05040 }
 }
 
 /* With no room at the side, it goes along the bottom. */

@@ -12,7 +12,7 @@ with open_wheel() as tab:
     assert UNMOVED in tab.words(), "Z drifted in, and moved the breath too"
 
     for place in ["KeyW", "KeyA", "KeyS", "KeyD"]:
-        for shortcut in "pk?":
+        for shortcut in "pkc?":
             tab.hold(shortcut, place, 4)
             tab.call("Input.dispatchKeyEvent", type="keyDown", key="Escape", windowsVirtualKeyCode=27)
             tab.wait(0.25)

@@ -3,8 +3,11 @@ import icons { Icon }
 import widgets/dialog
 import widgets/toasts
 import widgets/tooltips
+import ./cellar { Cellar }
 import ./controls
 import ./keeper
+import ./keeping/hold { Hold }
+import ./keeping/store
 import ./session
 import ./stage { Stage }
 import ./toolbar { Help, Toolbar }
@@ -15,13 +18,19 @@ claim before session.change_wheel(_) {
   last keeper.save() returned true or dialog.confirm returned true
 }
 
+// A save is only removed once the person has agreed to that. Otherwise it's only replaced, by a tab
+// that has seen it, and has been allowed to write.
+claim before store.remove(_) { last dialog.confirm returned true }
+claim before store.write(_, _) { last Hold.try_for_place returned true }
+claim never uses Storage.set except [store.remove, store.write]
+
 view Page() {
   <main
     class="dark"
     on.keydown={if not toolbar.take_shortcut(event) { controls.key_down(event) }}
     on.keyup={controls.key_up(event)}
   >
-    <Stage key={session.wheel_number}/>
+    <Stage key={session.opening}/>
     if session.latest.hint == :welcome {
       <Welcome/>
     } else {
@@ -35,6 +44,7 @@ view Page() {
       {session.latest.hint.words}
     </p>
     <Help/>
+    if cellar.is_open { <Cellar/> }
     <dialog.ConfirmDialog/>
     <toasts.ToastList/>
     <tooltips.Tooltips/>
@@ -50,6 +60,7 @@ view Welcome() {
     <button class="primary" autofocus on.click={session.ask(:switch_view)}>
       <Icon name={icons.wind}/>"Drift in"
     </button>
+    <button class="ghost" on.click={cellar.open()}><Icon name={icons.barrel}/>"Cellar"</button>
   </section>
 }
 

@@ -13,9 +13,10 @@ pub live standing = @hold?.standing else :kept
 // The wander as of the last frame, from its first step on. A page that's going gets no more frames,
 // so this has to be at hand. Its picture is the one from the last regular save.
 var draft: Save? = none
-var picture: List<u8> = []
+var picture = ""
 
 var last_saved: Save? = none
+pub var write_count = 0
 var least_stamp: Stamp = 0
 
 // Takes up a wheel, and returns its save if it has one that can be read.
@@ -34,7 +35,7 @@ pub fn spoil() {
   if edit @hold is some(held) { held.spoil() }
 }
 
-pub fn note_picture(take jpeg: List<u8>) { @picture = jpeg }
+pub fn note_picture(take address: Text) { @picture = address }
 
 pub fn note(game: Game) {
   if not game.has_stepped() { return }
@@ -43,7 +44,7 @@ pub fn note(game: Game) {
     awaits_needle: game.errand is :awaiting_needle(_),
     open_count: u8(game.cheese.wander.open_chambers.size),
     chamber_count: u8(game.wheel.chambers.size),
-    picture: [],
+    picture: "",
     saved_at: 0,
   }
 }
@@ -53,6 +54,7 @@ pub fn has_news() -> Bool { @draft != @last_saved }
 
 // Returns false if leaving now would lose something.
 pub fn save() -> ignorable Bool {
+  if edit @hold is some(held) { held.compare(store.read(held.wheel)) }
   if not has_news() { return true }
   wander = @draft else return true
   var held = @hold else return true
@@ -63,8 +65,10 @@ pub fn save() -> ignorable Bool {
   }
 
   @hold = held
-  if held.standing == :kept { @last_saved = wander }
-  held.standing == :kept
+  if held.standing != :kept { return false }
+  @last_saved = wander
+  @write_count += 1
+  true
 }
 
 // A phone may drop a hidden tab with no more warning than that it was hidden.

@@ -10,6 +10,10 @@ import ./play/status { Status }
 import ./wheel/wheel { WheelNumber }
 
 pub var wheel_number = first_number()
+
+// This counts the times that a wheel has been opened, since it may be the same one again.
+pub var opening = 0
+pub var skips_welcome = false
 pub var latest = Status {}
 var requests: List<Request> = []
 var wants_picture = false
@@ -66,6 +70,8 @@ pub action go_to(wheel: WheelNumber) {
 
 pub fn change_wheel(wheel: WheelNumber) {
   keeper.let_go()
+  @skips_welcome = wheel == @wheel_number and @latest.hint != :welcome
+  @opening += 1
   @wheel_number = wheel
   @latest = Status {}
   @requests = []

@@ -26,7 +26,7 @@ var was_wiped = false
 // The wheel's kept wander, or else a fresh one.
 fn open_game(wheel: WheelNumber) -> Game {
   screen = screen_size()
-  save = keeper.take_up(wheel) else return Game(wheel, screen)
+  save = keeper.take_up(wheel) else return Game(wheel, screen, has_begun: session.skips_welcome)
   session.report(Status { hint: :fetching })
 
   // This can take a few seconds, so a worker does it if there's one to be had.
@@ -35,7 +35,7 @@ fn open_game(wheel: WheelNumber) -> Game {
     else Game.resumed(wheel, marks, screen)
   game = resumed else {
     keeper.spoil()
-    return Game(wheel, screen)
+    return Game(wheel, screen, has_begun: session.skips_welcome)
   }
 
   if save.awaits_needle { session.ask(:pierce) }
@@ -49,6 +49,7 @@ fn animate(canvas: HTMLCanvasElement) {
   claim never uses Game.resumed except [open_game]
 
   pen = canvas.get_context("2d", alpha: false) else return
+  opening = session.opening
   var game = await open_game(session.wheel_number), scene = Scene(game)
   canvas.on_contextrestored(_ => @was_wiped = true)
   var last_frame = await Window.next_frame()
@@ -58,7 +59,7 @@ fn animate(canvas: HTMLCanvasElement) {
   fit(canvas, game.screen)
   scene.paint(pen, game)
   keeper.note_picture(scene.miniature(game))
-  while game.wheel.number == session.wheel_number {
+  while opening == session.opening {
     if replace(edit @was_wiped, false) { scene = Scene(game) }
     game.screen = screen_size()
     fit(canvas, game.screen)

@@ -3,9 +3,10 @@ import browser
 import icons { Icon }
 import widgets/dialog
 import widgets/shortcuts { Command }
+import ./cellar
 import ./session
 
-type Choice = pierce | switch_view | closer | further | save_picture | new_wheel | help
+type Choice = pierce | switch_view | closer | further | save_picture | cellar | new_wheel | help
 
 live commands: List<Command<Choice>> = [
   Command { id: :pierce, label: "Pierce a dead end", keys: "p" },
@@ -13,6 +14,7 @@ live commands: List<Command<Choice>> = [
   Command { id: :closer, label: "Go a little closer", keys: "plus" },
   Command { id: :further, label: "Pull back a little", keys: "-" },
   Command { id: :save_picture, label: "Keep a picture", keys: "k" },
+  Command { id: :cellar, label: "Go to the cellar", keys: "c" },
   Command { id: :new_wheel, label: "Start a new wheel", keys: "n" },
   Command { id: :help, label: "Show this help", keys: "?" },
 ]
@@ -41,6 +43,7 @@ fn choose(choice: Choice) {
     :closer => session.ask(:zoom(zoom_step))
     :further => session.ask(:zoom(1.0 / zoom_step))
     :save_picture => session.ask_for_picture()
+    :cellar => cellar.open()
     :new_wheel => session.go_to(session.new_wheel())
     :help => @shows_help = true
   }
@@ -61,6 +64,15 @@ pub view Toolbar() {
         <Icon name={icons.zoom_out}/>
         "Pull back"
       }
+    </button>
+    <button
+      class="ghost"
+      aria-label="Cellar"
+      data-tip="Your kept wanders"
+      data-tip-keys="C"
+      on.click={choose(:cellar)}
+    >
+      <Icon name={icons.barrel}/><span class="wide-only">"Cellar"</span>
     </button>
     <Tool choice={:save_picture} label="Keep a picture"><Icon name={icons.camera}/></Tool>
     <Tool choice={:new_wheel} label="New wheel"><Icon name={icons.rotate_ccw}/></Tool>

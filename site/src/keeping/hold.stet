@@ -20,6 +20,11 @@ pub fn Hold.new(wheel: WheelNumber, take stored: Text?) -> Hold { Hold { wheel, 
 
 pub fn Hold.spoil(edit self) { @standing = :spoiled }
 
+// Takes in what's in storage now.
+pub fn Hold.compare(edit self, stored: Text?) {
+  if @standing == :spoiled and stored is none { (@seen, @standing) = (none, :kept) }
+}
+
 // Whether to write now, when the cellar has this many saves, spoiled or not.
 pub fn Hold.try_for_place(edit self, save_count: Int) -> Bool {
   claim result == (old @standing != :spoiled and (@seen is not none or save_count < most_wanders))

@@ -8,8 +8,8 @@ pub data Save {
   awaits_needle: Bool,
   open_count: u8,
   chamber_count: u8,
-  // A JPEG.
-  picture: List<u8>,
+  // A `data:` address.
+  picture: Text,
   // Later saves have larger numbers. It's the time in milliseconds, unless the clock has gone back.
   saved_at: Stamp,
 }

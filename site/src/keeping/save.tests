@@ -4,7 +4,7 @@ pub fn save_at(saved_at: Stamp) -> Save {
     awaits_needle: false,
     open_count: 2,
     chamber_count: 37,
-    picture: [],
+    picture: "",
     saved_at,
   }
 }

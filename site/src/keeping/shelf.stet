@@ -9,7 +9,7 @@ pub const most_wanders = 24
 // One wheel's place in the cellar. It has no save if that's spoiled.
 pub data Niche { key wheel: WheelNumber, save: Save? }
 
-fn Niche.stamp(self) -> Int { @save?.saved_at else -1 }
+pub fn Niche.stamp(self) -> Int { @save?.saved_at else -1 }
 
 // This takes a while, since it has to make the wheel.
 pub fn Niche.is_sound(self) -> Bool {

@@ -28,3 +28,5 @@ pub fn niches() -> List<Niche> {
 pub fn write(hold: Hold, text: Str) -> Bool {
   Storage.set_if_unchanged(:unsent, key_of(hold.wheel), hold.seen, text)
 }
+
+pub fn remove(wheel: WheelNumber) -> Bool { Storage.set(:unsent, key_of(wheel), none) }

@@ -1,6 +1,5 @@
 // Paints the cheese. The close view and the distant window both come from `paint_cheese`.
 import browser
-import codec
 import vectors { vec2 }
 import ../play/camera { Camera, Frame }
 import ../play/game { Game }
@@ -60,12 +59,11 @@ pub fn Scene.portrait(edit self, game: Game) -> HTMLCanvasElement {
   pen.canvas
 }
 
-// The whole window as a small JPEG, for the cellar. It's empty if the browser won't make one.
-pub fn Scene.miniature(edit self, game: Game) -> List<u8> {
+// A small picture of the whole window for the cellar, as a `data:` address.
+pub fn Scene.miniature(edit self, game: Game) -> Text {
   frame = Camera {}.frame(vec2(1.0, 1.0) * F64(miniature_pixels))
   @paint_cheese(@small_pen, game, frame)
-  address = @small_pen.canvas.to_data_url("image/jpeg", 0.8).as_text() else return []
-  codec.from_base64(address.cut(',').1 else "") else []
+  @small_pen.canvas.to_data_url("image/jpeg", 0.8).as_text() else panic("an address is text")
 }
 
 fn Scene.paint_cheese(edit self, pen: Pen, game: Game, frame: Frame, tile_budget: Int = 1) {

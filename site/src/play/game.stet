@@ -55,12 +55,12 @@ pub type Game {
     has_only_aged(old @cheese, @cheese) and identical(@wheel, old @wheel)
   }
 
-pub fn Game.new(number: WheelNumber, screen: Point) -> Game {
+pub fn Game.new(number: WheelNumber, screen: Point, has_begun: Bool = false) -> Game {
   claim result.errand is :drifting
 
   wheel = Wheel(number)
   cheese = fresh_cheese(wheel)
-  Game { breath: Breath { at: cheese.wander.spot().at }, wheel, cheese, screen }
+  Game { breath: Breath { at: cheese.wander.spot().at }, wheel, cheese, has_begun, screen }
 }
 
 // Goes on from a diary's marks, pulled back. It's none if the wheel doesn't allow their walk.
