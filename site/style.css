@@ -53,6 +53,23 @@ header.plaque {
   pointer-events: none;
 }
 
+.stopped {
+  top: 45%;
+  left: 50%;
+  box-sizing: border-box;
+  width: min(22rem, 100% - 2 * var(--edge));
+  padding: 1.25rem 1.5rem 1.5rem;
+  translate: -50% -50%;
+  text-align: center;
+  background: #100c0cf4;
+
+  h2 { margin: 0; font: 1.4rem var(--serif) }
+  p { margin: 0.6rem 0 1.1rem; color: var(--dim-cream) }
+  button { min-height: 2.75rem; padding-inline: 1.4rem }
+}
+
+main:has(.stopped) canvas { opacity: 0.4; cursor: default }
+
 .toolbar { top: var(--edge); right: var(--edge); display: flex; gap: 0.25rem; padding: 0.35rem }
 
 .hint {

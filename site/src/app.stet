@@ -31,18 +31,24 @@ view Page() {
     on.keyup={controls.key_up(event)}
   >
     <Stage key={session.opening}/>
-    if session.latest.hint == :welcome {
+    if session.latest.hint == :welcome and not keeper.standing.has_stopped {
       <Welcome/>
     } else {
       <Heading/>
       <Toolbar/>
     }
-    if keeper.standing != :kept {
-      <p class="notice plaque" role="alert">{keeper.standing.words}</p>
+    if keeper.standing.has_stopped {
+      <Stopped/>
+    } else {
+      if keeper.standing != :kept {
+        <p class="notice plaque" role="alert">
+          "This wander isn't being kept. {keeper.standing.reason}"
+        </p>
+      }
+      <p class="hint" class.silent={session.latest.hint.words.is_empty()} role="status">
+        {session.latest.hint.words}
+      </p>
     }
-    <p class="hint" class.silent={session.latest.hint.words.is_empty()} role="status">
-      {session.latest.hint.words}
-    </p>
     <Help/>
     if cellar.is_open { <Cellar/> }
     <dialog.ConfirmDialog/>
@@ -74,4 +80,14 @@ view Heading() {
       }
     </p>
   </header>
+}
+
+view Stopped() {
+  <section class="stopped plaque" role="alert">
+    <h2>"This wander has stopped"</h2>
+    <p>{keeper.standing.reason}</p>
+    <button class="primary" autofocus on.click={session.go_to(session.wheel_number)}>
+      if keeper.standing == :thrown_away { "Start it afresh" } else { "Take it back" }
+    </button>
+  </section>
 }

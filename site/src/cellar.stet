@@ -28,7 +28,7 @@ fn close() {
 
 fn choose(wheel: WheelNumber) {
   close()
-  if wheel != session.wheel_number { session.go_to(wheel) }
+  if wheel != session.wheel_number or keeper.standing.has_stopped { session.go_to(wheel) }
 }
 
 pub view Cellar() {

@@ -1,5 +1,6 @@
 // Keeps the wander that's on the stage.
 import browser
+import storage
 import ./keeping/hold { Hold }
 import ./keeping/save { Save, Stamp }
 import ./keeping/shelf { stamp_after }
@@ -19,8 +20,12 @@ var last_saved: Save? = none
 pub var write_count = 0
 var least_stamp: Stamp = 0
 
+// Tabs tell each other here which wheel they've opened, which works even while storage is full.
+var other_tabs = BroadcastChannel("cellar")
+
 // Takes up a wheel, and returns its save if it has one that can be read.
 pub fn take_up(wheel: WheelNumber) -> Save? {
+  @other_tabs.post_message("{wheel}")
   @least_stamp = stamp_after(store.niches())
   stored = store.read(wheel)
   @hold = Hold(wheel, stored)
@@ -50,11 +55,15 @@ pub fn note(game: Game) {
 }
 
 // A diary stops growing once a resting breath's blue is all ripe, and so the saving stops too.
-pub fn has_news() -> Bool { @draft != @last_saved }
+pub fn has_news() -> Bool { @draft != @last_saved and not @standing.has_stopped }
+
+fn look_at_store() {
+  if edit @hold is some(held) { held.compare(store.read(held.wheel)) }
+}
 
 // Returns false if leaving now would lose something.
 pub fn save() -> ignorable Bool {
-  if edit @hold is some(held) { held.compare(store.read(held.wheel)) }
+  look_at_store()
   if not has_news() { return true }
   wander = @draft else return true
   var held = @hold else return true
@@ -69,6 +78,19 @@ pub fn save() -> ignorable Bool {
   @last_saved = wander
   @write_count += 1
   true
+}
+
+// Another tab may have made room. This one may be hidden, with no frames in which to try again.
+live outside_changes = storage.watch(
+  store.prefix,
+  on.outside_change: if @standing == :kept { look_at_store() } else { save() },
+)
+
+task hear_other_tabs {
+  @other_tabs.on_message(event => {
+    if edit @hold is some(held) and event.data?.as_text() == "{held.wheel}" { held.hand_over() }
+  })
+  await until false
 }
 
 // A phone may drop a hidden tab with no more warning than that it was hidden.

@@ -83,3 +83,9 @@ task name_the_wheel {
 
   router.replace("?wheel={@wheel_number}")
 }
+
+task catch_up {
+  run while keeper.standing == :behind
+
+  go_to(@wheel_number)
+}

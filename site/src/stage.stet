@@ -74,12 +74,12 @@ fn animate(canvas: HTMLCanvasElement) {
     }
 
     now = await Window.next_frame()
-    for request in session.take_requests() { game.handle(request) }
-    game.advance(
-      min(now - last_frame, longest_frame_ms) / 1000.0,
-      mold => scene.stain.note_growth(mold),
-    )
+    seconds = min(now - last_frame, longest_frame_ms) / 1000.0
     last_frame = now
+    requests = session.take_requests()
+    if keeper.standing.has_stopped { continue }
+    for request in requests { game.handle(request) }
+    game.advance(seconds, mold => scene.stain.note_growth(mold))
   }
 }
 

@@ -2,11 +2,16 @@
 import ../wheel/wheel { WheelNumber }
 import ./shelf { most_wanders }
 
-pub table Standing | words: Str {
-  kept             | ""
-  no_place         | "This wander isn't being kept. The cellar is full, so throw one away to make room."
-  refused          | "This wander isn't being kept. The browser has refused to save it."
-  spoiled          | "This wander isn't being kept. The wheel has a spoiled save, so throw that away in the cellar."
+// A tab is `behind` if a save arrived just after it had opened the wheel, from the tab that had it
+// before or from the browser's repairs after a crash. It then opens the wheel again by itself.
+pub table Standing | has_stopped: Bool | reason: Str {
+  kept             | false             | ""
+  no_place         | false             | "The cellar is full, so throw one away to make room."
+  refused          | false             | "The browser has refused to save it."
+  spoiled          | false             | "The wheel has a spoiled save, so throw that away in the cellar."
+  behind           | true              | "There's a newer save of it."
+  taken            | true              | "This wheel has been opened in another tab."
+  thrown_away      | true              | "It has been thrown away in another tab."
 }
 
 pub type Hold {
@@ -14,29 +19,58 @@ pub type Hold {
   // The save as this tab last read or wrote it.
   pub readonly seen: Text?,
   pub readonly standing: Standing = :kept,
+  has_tried_to_save: Bool = false,
 }
+  // A tab that has stopped stays stopped, until it opens the wheel again with another hold.
+  claim every method {
+    @wheel == old @wheel and (@standing.has_stopped or not old @standing.has_stopped)
+  }
 
 pub fn Hold.new(wheel: WheelNumber, take stored: Text?) -> Hold { Hold { wheel, seen: stored } }
 
-pub fn Hold.spoil(edit self) { @standing = :spoiled }
+pub fn Hold.spoil(edit self) {
+  if not @standing.has_stopped { @standing = :spoiled }
+}
+
+pub fn Hold.hand_over(edit self) {
+  claim @standing.has_stopped
+
+  @standing = :taken
+}
 
 // Takes in what's in storage now.
 pub fn Hold.compare(edit self, stored: Text?) {
-  if @standing == :spoiled and stored is none { (@seen, @standing) = (none, :kept) }
+  // It never comes to have seen a save that another tab wrote, so it can't replace one.
+  claim @seen == old @seen or (@seen is none and stored is none and old @standing == :spoiled)
+  claim @seen == stored or @standing.has_stopped
+  claim if stored == old @seen { identical(self, old self) }
+
+  if @standing.has_stopped or stored == @seen { return }
+  if stored is not none {
+    @standing = if @has_tried_to_save { :taken } else { :behind }
+  } else if @standing == :spoiled {
+    (@seen, @standing) = (none, :kept)
+  } else {
+    @standing = :thrown_away
+  }
 }
 
 // Whether to write now, when the cellar has this many saves, spoiled or not.
 pub fn Hold.try_for_place(edit self, save_count: Int) -> Bool {
-  claim result == (old @standing != :spoiled and (@seen is not none or save_count < most_wanders))
-  claim @seen == old @seen and @wheel == old @wheel
+  spec is_free = not old @standing.has_stopped and old @standing != :spoiled
+  claim result == (is_free and (@seen is not none or save_count < 24))
+  claim @seen == old @seen and (result or @standing != :kept)
 
-  if @standing == :spoiled { return false }
+  @has_tried_to_save = true
+  if @standing.has_stopped or @standing == :spoiled { return false }
   if @seen is not none or save_count < most_wanders { return true }
   @standing = :no_place
   false
 }
 
-pub fn Hold.note_write(edit self, take text: Text, was_taken: Bool) {
-  if was_taken { @seen = text }
-  @standing = if was_taken { :kept } else { :refused }
+pub fn Hold.note_write(edit self, take text: Text, succeeded: Bool) {
+  require not @standing.has_stopped
+
+  if succeeded { @seen = text }
+  @standing = if succeeded { :kept } else { :refused }
 }

@@ -1,0 +1,17 @@
+test "a save that arrives before this tab has tried one is a reason to open the wheel again" {
+  var hold = Hold(7, each(none, some(Text("old"))))
+  has_tried = each(false, true)
+  if has_tried { expect hold.try_for_place(1) }
+  hold.compare("newer")
+  expect hold.standing == if has_tried { :taken } else { :behind }
+  expect not hold.try_for_place(1)
+}
+
+test "a save that has gone stops the wander, unless it was a spoiled one" {
+  var hold = Hold(7, "old")
+  is_spoiled = each(false, true)
+  if is_spoiled { hold.spoil() }
+  hold.compare(none)
+  expect hold.standing == if is_spoiled { :kept } else { :thrown_away }
+  expect hold.try_for_place(23) == is_spoiled
+}
