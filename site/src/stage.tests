@@ -1,5 +1,7 @@
 import test_tabs { BrowserTab, TestColor, css, wait }
+import ./play/game { false_end }
 import ./rules/grid { cell_at }
+import ./twin { Twin }
 import ./visit { canvas, drift_in, is_curd, open_wheel }
 import ./wheel/shapes { distance, polar }
 
@@ -111,4 +113,22 @@ test "a glint marks a dead end, where a steel needle comes, and leaves light and
   wait(12s)
   bore = color_on(tab, model, wall)
   expect bore.b > bore.r and lit.r > bore.r + 80
+}
+
+test "the nearest glint flares for a moment when a press at two cracks' meeting calls no needle" {
+  set_time_limit(5m)
+  var page = Twin(7)
+  page.rest_near(false_end, 15.0)
+  page.player.ask(:pierce)
+  glint =
+    page.player.game.cheese.wander.place_of(page.player.game.flare?.spot else panic("one flares"))
+
+  // This is on an arm of the star once that has swelled.
+  star = TestColor { r: 255, g: 244, b: 192, a: 255 }
+  arm = glint + vec2(0.0, 22.0)
+  expect page.color_of(arm) != star
+  page.player.wait(0.5)
+  expect page.color_of(arm) == star
+  page.player.wait(2.0)
+  expect page.color_of(arm) != star and page.color_of(glint) == star
 }

@@ -30,6 +30,7 @@ pub fn Twin.catch_up(edit self) {
         @tab.pointer_down()
         @tab.pointer_up()
       }
+      :ask(:pierce) => @tab.press("p")
       else => panic("a twin only has a mouse")
     }
   }

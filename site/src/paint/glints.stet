@@ -1,20 +1,23 @@
-// A glint of gold marks each dead end that's in an open chamber and has a sealed one beyond it.
+// The glints of gold that show where to pierce.
 import browser
 import math { tau }
 import ../play/camera { Frame }
+import ../play/game { Flare }
+import ../play/steering { has_glint }
 import ../rules/grid { Point }
 import ../rules/wander { Wander }
-import ../wheel/shapes { polar }
+import ../wheel/shapes { ease, polar }
 import ./brushes { Pen, circle, fill, glow, path_of, stroke }
 
-pub fn paint_glints(pen: Pen, wander: Wander, frame: Frame, seconds: F64) {
-  for number, spot in wander.maze.spots {
-    if not spot.is_dead_end() or not frame.shows(spot.at, 40.0) { continue }
-    if not wander.open_chambers.has(spot.chamber) or not wander.is_sealed_beyond(number) {
-      continue
-    }
+const seconds_of_flare = 2.0
 
-    size = (12.0 + 3.0 * (seconds * 2.4 + F64(number)).sin()) * max(1.0, 0.4 / frame.scale)
+pub fn paint_glints(pen: Pen, wander: Wander, flare: Flare?, frame: Frame, seconds: F64) {
+  for number, spot in wander.maze.spots {
+    if not spot.is_dead_end() or not has_glint(wander, number) { continue }
+    swell = if flare is some(it) and it.spot == number { swell_at(seconds - it.began_at) } else { 1.0 }
+    if not frame.shows(spot.at, 40.0 * swell) { continue }
+
+    size = swell * (12.0 + 3.0 * (seconds * 2.4 + F64(number)).sin()) * max(1.0, 0.4 / frame.scale)
     glow(pen, spot.at, 1.7 * size, ["#ffc93ce0", "#ffb02e50", "#ffb02e00"])
     star = List.filled_by(
       8,
@@ -24,6 +27,9 @@ pub fn paint_glints(pen: Pen, wander: Wander, frame: Frame, seconds: F64) {
     fill(pen, path_of(star), "#fff4c0")
   }
 }
+
+// A flaring glint leaps to several times its size, and sinks back slowly.
+fn swell_at(age: F64) -> F64 { 1.0 + 3.0 * ease(0.0, 0.2, age) * ease(seconds_of_flare, 0.5, age) }
 
 // A ring that keeps spreading from a place, to draw the eye there.
 pub fn paint_ripple(pen: Pen, at: Point, radius: F64, color: Str, seconds: F64) {

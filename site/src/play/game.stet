@@ -11,10 +11,15 @@ import ../wheel/wheel { Wheel, WheelNumber }
 import ./breath { Breath }
 import ./camera { Camera, Frame }
 import ./needle { Needle, needles_of }
-import ./steering { bore_along, dead_end_near, dead_end_reach, route_to, route_toward }
+import ./steering {
+  bore_along, dead_end_near, dead_end_reach, nearest_glint, route_to, route_toward,
+}
 
 const seconds_a_tick: F64 = 1.0 / F64(ticks_a_second)
 const ticks_of_trail = 18
+
+// Cracks that meet this near the middle of a wall look as if they end there.
+const wall_side = 45.0
 
 // What the breath drifts toward.
 pub type Aim = nowhere | pixel(Point) | place(Point) | heading(Point)
@@ -30,6 +35,9 @@ pub type Request =
 
 pub type Errand = drifting | going_to_pierce(end: Size) | awaiting_needle(lands_at: F64)
 
+// A glint that's showing where a needle would come.
+pub data Flare { spot: Size, began_at: F64 }
+
 pub type Game {
   pub readonly wheel: Wheel,
   pub readonly cheese: Cheese,
@@ -42,6 +50,7 @@ pub type Game {
   pub readonly has_begun: Bool = false,
   // When the needle was last asked for with no dead end at hand.
   pub readonly missed_at: F64? = none,
+  pub readonly flare: Flare? = none,
   pub readonly camera: Camera = Camera {},
   aim: Aim = :nowhere,
   // The furthest that the breath has got along its heading. The target is measured from here, so
@@ -118,7 +127,7 @@ pub fn Game.handle(edit self, request: Request) {
 pub fn Game.dead_end_at_hand(self) -> Size? { dead_end_near(@cheese.wander, @cheese.wander.at) }
 
 fn Game.pierce_here(edit self) {
-  if @dead_end_at_hand() is some(end) { @go_and_pierce(end) } else { @missed_at = @seconds }
+  if @dead_end_at_hand() is some(end) { @go_and_pierce(end) } else { @miss() }
 }
 
 // Pierces the dead end that the breath is at, or the one that was pressed. A press that draws the
@@ -131,8 +140,25 @@ fn Game.pierce_toward(edit self, place: Point) {
         or distance(place, wander.place_of(end)) < 2.0 * dead_end_reach) {
     @go_and_pierce(end)
   } else if goal == wander.at {
-    @missed_at = @seconds
+    @miss()
+  } else if @is_by_wall(goal) and distance(place, wander.place_of(goal)) < 2.0 * dead_end_reach {
+    @flare_near(goal)
   }
+}
+
+fn Game.is_by_wall(self, number: Size) -> Bool {
+  spot = @wheel.maze.spots[number]
+  @wheel.chambers[spot.chamber].depth_of(spot.at) < wall_side
+}
+
+fn Game.miss(edit self) {
+  @missed_at = @seconds
+  @flare_near(@cheese.wander.at)
+}
+
+fn Game.flare_near(edit self, spot: Size) {
+  glint = nearest_glint(@cheese.wander, @cheese.wander.place_of(spot)) else return
+  @flare = Flare { spot: glint, began_at: @seconds }
 }
 
 fn Game.go_and_pierce(edit self, end: Size) {

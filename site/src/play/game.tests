@@ -1,6 +1,7 @@
 import random { Rng }
 import vectors { vec2 }
 import ../rules/cheese { travel }
+import ../rules/maze { way_to }
 import ../rules/retrace { expect_same_cheese }
 import ../wheel/shapes { distance, polar }
 
@@ -273,4 +274,58 @@ test "a game resumes pulled back, and a minute later is just as if the breath ha
   }
 
   expect_same_cheese(back.cheese, game.cheese)
+}
+
+// Two cracks meet here at a wall of wheel 7.
+pub const false_end: Point = vec2(433.0, -818.0)
+
+fn Game.put_breath_near(edit self, place: Point, apart: F64) {
+  spots = copy @wheel.maze.spots
+  way = way_to(
+    spots,
+    @cheese.wander.at,
+    spot => spots[spot].chamber == 13 and (distance(spots[spot].at, place) - apart).abs() < 5.0,
+  )
+  for next in way else panic("there's a spot there") {
+    if not @cheese.wander.can_pass(@cheese.wander.at, next) { @cheese.pierce() }
+    @cheese.step(next)
+  }
+
+  @breath = Breath { at: @cheese.wander.spot().at }
+  @camera.focus = @breath.at
+}
+
+test "a press where two cracks meet at a wall has the nearest glint flare, from there or further off" {
+  var game = close_game(7)
+  (apart, key) = each((0.0, true), (0.0, false), (50.0, false))
+  game.put_breath_near(false_end, apart)
+  pixel = game.frame().to_screen(false_end)
+  game.handle(if key { :pierce } else { each(Request.click(pixel), Request.tap(pixel)) })
+  expect game.errand is :drifting
+
+  wander = game.cheese.wander
+  flaring = game.flare?.spot else panic("a glint flares")
+  expect wander.is_sealed_beyond(flaring)
+    and wander.open_chambers.has(wander.maze.spots[flaring].chamber)
+  for number, spot in wander.maze.spots {
+    if wander.is_sealed_beyond(number) and wander.open_chambers.has(spot.chamber) {
+      expect distance(spot.at, false_end) >= distance(wander.place_of(flaring), false_end)
+    }
+  }
+}
+
+test "nothing flares for a tap that only steers, or when there's no glint left" {
+  var game = close_game(7)
+  game.handle(:tap(vec2(640.0, 250.0)))
+  expect game.flare is none
+  for chamber in 0..37 {
+    travel(
+      edit game.cheese,
+      game.wheel.maze.spots.find_where(spot => spot.chamber == chamber) else panic("it has one"),
+    )
+  }
+
+  game.put_breath_near(false_end, 0.0)
+  game.handle(:pierce)
+  expect game.missed_at is not none and game.flare is none
 }
