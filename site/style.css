@@ -214,3 +214,13 @@ dialog.cellar {
   .toolbar { inset: auto 0 var(--edge); width: fit-content; margin: auto }
   .hint { bottom: 5.25rem; font-size: 0.95rem }
 }
+
+/* From far off, the hint keeps to the corner that's left of the window and above its light. */
+@media (min-aspect-ratio: 1/1) {
+  .hint.aside {
+    inset: auto auto 15vh var(--edge);
+    box-sizing: border-box;
+    max-width: min(50vw - 37vh - var(--edge), 15rem);
+    padding-inline: min(1.1rem, 1.4vw);
+  }
+}

@@ -45,7 +45,12 @@ view Page() {
           "This wander isn't being kept. {keeper.standing.reason}"
         </p>
       }
-      <p class="hint" class.silent={session.latest.hint.words.is_empty()} role="status">
+      <p
+        class="hint"
+        class.silent={session.latest.hint.words.is_empty()}
+        class.aside={session.latest.hint == :pulled_back}
+        role="status"
+      >
         {session.latest.hint.words}
       </p>
     }

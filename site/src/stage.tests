@@ -1,4 +1,5 @@
 import test_tabs { BrowserTab, TestColor, css, wait }
+import ./play/camera { Camera }
 import ./play/game { false_end }
 import ./rules/grid { cell_at }
 import ./twin { Twin }
@@ -131,4 +132,26 @@ test "the nearest glint flares for a moment when a press at two cracks' meeting 
   expect page.color_of(arm) == star
   page.player.wait(2.0)
   expect page.color_of(arm) != star and page.color_of(glint) == star
+}
+
+test "pulled back, the hint is clear of the window, its light on the floor, and the buttons" {
+  set_time_limit(2m)
+  tab = drift_in()
+  tab.press("z")
+  wait(2s)
+  for (width, height) in [(1280, 800), (1920, 1080), (1024, 768), (800, 390), (390, 800)] {
+    tab.resize(width, height)
+    wait(250ms)
+    frame = Camera {}.frame(vec2(F64(width), F64(height)))
+    hint = tab.bounding_box(css(".hint", text: "Click or tap the window to drift back in."))
+    (near, far) = (
+      frame.to_wheel(vec2(hint.x, hint.y)),
+      frame.to_wheel(vec2(hint.x + hint.width, hint.y + hint.height)),
+    )
+
+    // The rind is 1310 from the middle, and the light lies from 1305 to 1715 below it.
+    expect vec2(0.0.clamp(near.x, far.x), 0.0.clamp(near.y, far.y)).length() > 1310.0
+    expect far.y < 1305.0 or near.y > 1715.0
+    for other in tab.bounding_boxes(css(".plaque")) { expect not hint.overlaps(other) }
+  }
 }
