@@ -91,10 +91,13 @@ pub view Help() {
     <dialog.Dialog aria-label="How to wander" on.close={@shows_help = false}>
       <h2>"How to wander"</h2>
       <p>
-        "You drift toward the pointer or your finger, or by the arrow keys. Blue wakes behind you as sea green, and deepens to cobalt in about a minute. Linger in a hollow to make it bloom."
+        "You drift toward the pointer or your finger, or by the arrow keys. Blue wakes behind you as sea green, and deepens to cobalt in about a minute. It may creep across a crack, but never through a wall. Linger in a hollow to make it bloom."
       </p>
       <p>
-        "Dim chambers are sealed. Drift to a glint of gold at a dead end, and click, tap or press Space. The needle will open the chamber beyond."
+        "Dim chambers are sealed. Drift to a glint of gold at a dead end, and click, tap or press Space. The needle opens that one wall, and its light pales the blue for a moment. If it doesn't come, the nearest glint flares."
+      </p>
+      <p>
+        "Your wander is kept in the cellar, on this device, and doesn't ripen while it's there. The cellar holds 24, one for each wheel, until you throw them away."
       </p>
       <shortcuts.Sheet commands={@commands}/>
       <footer><button on.click={@shows_help = false}>"Close"</button></footer>
