@@ -1,5 +1,6 @@
 """Opens the built page in Chromium, for the few things that a test tab can't do."""
 import contextlib
+import fcntl
 import functools
 import http.server
 import json
@@ -8,6 +9,7 @@ import shutil
 import subprocess
 import tempfile
 import threading
+import time
 
 # Frames come only when a test asks for them, so it's the same on a slow machine.
 FRAMES = """
@@ -78,6 +80,14 @@ class Tab:
     def wait(self, seconds):
         self.run(f"passFrames({4 * seconds}, 250)")
 
+    def wait_for(self, words):
+        for _ in range(40):
+            if words in self.words():
+                return
+            time.sleep(0.25)
+            self.wait(0.25)
+        raise AssertionError(f"the page says {self.words()!r}, and not {words!r}")
+
     def hold(self, key, code, seconds):
         """`key` is what's written on the key, and `code` is its place."""
         self.call("Input.dispatchKeyEvent", type="keyDown", key=key, code=code)
@@ -86,43 +96,58 @@ class Tab:
 
 
 @contextlib.contextmanager
-def open_wheel(first_script=""):
+def device(is_timed=False):
+    """Gives the site's address, and a folder for the browser to keep things in."""
     files = functools.partial(QuietFiles, directory=os.environ["SITE"])
     server = http.server.ThreadingHTTPServer(("127.0.0.1", 0), files)
     threading.Thread(target=server.serve_forever, daemon=True).start()
+    try:
+        with tempfile.TemporaryDirectory(ignore_cleanup_errors=True) as profile, open(__file__) as lock:
+            # The scripts run side by side, but one that's timed has the machine to itself.
+            fcntl.flock(lock, fcntl.LOCK_EX if is_timed else fcntl.LOCK_SH)
+            yield f"http://127.0.0.1:{server.server_port}/", profile
+    finally:
+        server.shutdown()
 
-    with tempfile.TemporaryDirectory(ignore_cleanup_errors=True) as profile:
-        command = [
-            os.environ.get("CHROME_PATH") or shutil.which("chromium"),
-            "--headless",
-            "--disable-background-networking",
-            "--remote-debugging-pipe",
-            f"--user-data-dir={profile}",
-        ]
-        if os.environ.get("STET_NO_BROWSER_SANDBOX"):
-            command.append("--no-sandbox")
 
-        # Chromium listens on file 3, and answers on file 4.
-        browser = subprocess.Popen(
-            ["sh", "-c", 'exec "$@" 3<&0 4>&1 >/dev/null 2>&1', "sh", *command],
-            stdin=subprocess.PIPE,
-            stdout=subprocess.PIPE,
-            bufsize=0,
+@contextlib.contextmanager
+def open_tab(site, profile, first_script=""):
+    command = [
+        os.environ.get("CHROME_PATH") or shutil.which("chromium"),
+        "--headless",
+        "--disable-background-networking",
+        "--remote-debugging-pipe",
+        f"--user-data-dir={profile}",
+    ]
+    if os.environ.get("STET_NO_BROWSER_SANDBOX"):
+        command.append("--no-sandbox")
+
+    # Chromium listens on file 3, and answers on file 4.
+    browser = subprocess.Popen(
+        ["sh", "-c", 'exec "$@" 3<&0 4>&1 >/dev/null 2>&1', "sh", *command],
+        stdin=subprocess.PIPE,
+        stdout=subprocess.PIPE,
+        bufsize=0,
+    )
+    time_limit = threading.Timer(600, browser.kill)
+    time_limit.start()
+    try:
+        tab = Tab(browser, site)
+        tab.call("Page.enable")
+        tab.call("Page.addScriptToEvaluateOnNewDocument", source=FRAMES + first_script)
+        tab.call(
+            "Emulation.setDeviceMetricsOverride",
+            width=640, height=400, deviceScaleFactor=1, mobile=False,
         )
-        time_limit = threading.Timer(600, browser.kill)
-        time_limit.start()
-        try:
-            tab = Tab(browser, f"http://127.0.0.1:{server.server_port}/")
-            tab.call("Page.enable")
-            tab.call("Page.addScriptToEvaluateOnNewDocument", source=FRAMES + first_script)
-            tab.call(
-                "Emulation.setDeviceMetricsOverride",
-                width=640, height=400, deviceScaleFactor=1, mobile=False,
-            )
-            tab.visit("?wheel=1")
-            yield tab
-        finally:
-            time_limit.cancel()
-            browser.terminate()
-            browser.wait()
-            server.shutdown()
+        yield tab
+    finally:
+        time_limit.cancel()
+        browser.terminate()
+        browser.wait()
+
+
+@contextlib.contextmanager
+def open_wheel(first_script="", is_timed=False):
+    with device(is_timed) as (site, profile), open_tab(site, profile, first_script) as tab:
+        tab.visit("?wheel=1")
+        yield tab

@@ -29,6 +29,8 @@ pub fn Diary.new() -> Diary { Diary {} }
 pub fn Diary.note_step(edit self, to: Size) {
   var hop = Int(to) - @spot
   while not (-24 <= hop <= 23) {
+    decreases (2 * hop + 1).abs()
+
     strides = (hop + 24).floor_div(stride).clamp(-32, 31)
     @marks.push(u8(first_stride_mark + 32 + strides))
     hop -= strides * stride

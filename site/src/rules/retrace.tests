@@ -91,3 +91,18 @@ test "a walk is refused if it passes a wall, pierces what isn't a dead end, or l
   )
   expect not allows(cheese.wander.maze, altered) and retraced(fresh(7), altered) is none
 }
+
+// A change to how wheels are made, or to how blue grows, would change or spoil people's saves.
+test "one of the first saves still gives the cheese that it was saved from" {
+  set_time_limit(2m)
+  marks: List<u8> = [
+    216, 183, 56, 65, 211, 77, 92, 75, 77, 77, 75, 77, 209, 77, 75, 77, 75, 77, 172, 140, 75, 77,
+    75, 77, 77, 75, 77, 77, 75, 77, 75, 77, 255, 240, 208, 255, 243, 182, 117, 71, 71, 69, 71, 69,
+    71, 71, 69, 71, 69, 71, 69, 41, 69, 71, 71, 69, 71, 69, 71, 69, 71, 69, 71, 69, 174, 113, 210,
+    71, 210, 71, 255, 213,
+  ]
+  cheese = retraced(fresh(7), moves_in(marks)) else panic("it has been spoiled")
+  expect cheese.wander.at == 369 and cheese.mold.vigor.count(vigor => vigor > 0) == 24_511
+  expect cheese.mold.vigor.sum(vigor => Int(vigor)) == 12_329_830
+  expect cheese.mold.woke_at.sum() == 3_589_830
+}
