@@ -28,6 +28,9 @@ canvas {
 
 dialog p { color: var(--dim-cream) }
 
+/* The help opens with the focus on Close, which would scroll a small screen to its end. */
+dialog footer { position: sticky; bottom: 0 }
+
 h1 { margin: 0; font-weight: 400; color: var(--cream) }
 
 .plaque, .hint { position: absolute; border-radius: 14px; background: #100c0ce0 }
@@ -52,6 +55,8 @@ header.plaque {
   font-size: 0.85rem;
   pointer-events: none;
 }
+
+.welcome ~ .notice { inset: var(--edge) var(--edge) auto auto }
 
 .stopped {
   top: 45%;
