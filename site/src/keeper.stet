@@ -90,6 +90,7 @@ task hear_other_tabs {
   @other_tabs.on_message(event => {
     if edit @hold is some(held) and event.data?.as_text() == "{held.wheel}" { held.hand_over() }
   })
+
   await until false
 }
 

@@ -56,8 +56,14 @@ test "Space pierces after scrolling in, and after any of the buttons" {
   // New wheel only asks when there's a step that can't be saved.
   tab.set_storage_full(true)
   hold_up(tab, 500ms)
-  labels =
-    each("", "Pull back,Drift in", "Keep a picture", "New wheel,Stay in this one", "Help,Close", "Cellar,Close")
+  labels = each(
+    "",
+    "Pull back,Drift in",
+    "Keep a picture",
+    "New wheel,Stay in this one",
+    "Help,Close",
+    "Cellar,Close",
+  )
   for label in labels.split(',') {
     if not label.is_empty() { tab.click(label) }
     wait(500ms)

@@ -29,6 +29,8 @@ pub type Hold {
 pub fn Hold.new(wheel: WheelNumber, take stored: Text?) -> Hold { Hold { wheel, seen: stored } }
 
 pub fn Hold.spoil(edit self) {
+  claim @standing == :spoiled or @standing.has_stopped
+
   if not @standing.has_stopped { @standing = :spoiled }
 }
 

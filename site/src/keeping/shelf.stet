@@ -34,5 +34,14 @@ pub fn stamp_after(niches: [Niche]) -> Stamp {
 pub fn wheels_other_than(taken: [WheelNumber]) -> List<WheelNumber> {
   claim every wheel: WheelNumber { result.has(wheel) == not taken.has(wheel) }
 
-  List.filled_by(wheel_count, i => WheelNumber(i + 1)).filter(wheel => not taken.has(wheel))
+  var others = List<WheelNumber>()
+  for next in 1..=wheel_count {
+    invariant every wheel: WheelNumber {
+      others.has(wheel) == (wheel < next and not taken.has(wheel))
+    }
+
+    if not taken.has(next) { others.push(next) }
+  }
+
+  others
 }

@@ -26,6 +26,12 @@ pub fn niches() -> List<Niche> {
 
 // This only replaces the save that the hold has seen, and returns whether it did.
 pub fn write(hold: Hold, text: Str) -> Bool {
+  claim before Storage.set_if_unchanged(_, key, expected, _) {
+    key == key_of(hold.wheel) and expected == hold.seen
+  }
+
+  claim never uses Storage.set except [Storage.set_if_unchanged]
+
   Storage.set_if_unchanged(:unsent, key_of(hold.wheel), hold.seen, text)
 }
 

@@ -14,7 +14,12 @@ const seconds_of_flare = 2.0
 pub fn paint_glints(pen: Pen, wander: Wander, flare: Flare?, frame: Frame, seconds: F64) {
   for number, spot in wander.maze.spots {
     if not spot.is_dead_end() or not has_glint(wander, number) { continue }
-    swell = if flare is some(it) and it.spot == number { swell_at(seconds - it.began_at) } else { 1.0 }
+    swell = if flare is some(it) and it.spot == number {
+      swell_at(seconds - it.began_at)
+    } else {
+      1.0
+    }
+
     if not frame.shows(spot.at, 40.0 * swell) { continue }
 
     size = swell * (12.0 + 3.0 * (seconds * 2.4 + F64(number)).sin()) * max(1.0, 0.4 / frame.scale)
@@ -29,7 +34,9 @@ pub fn paint_glints(pen: Pen, wander: Wander, flare: Flare?, frame: Frame, secon
 }
 
 // A flaring glint leaps to several times its size, and sinks back slowly.
-fn swell_at(age: F64) -> F64 { 1.0 + 3.0 * ease(0.0, 0.2, age) * ease(seconds_of_flare, 0.5, age) }
+fn swell_at(age: F64) -> F64 {
+  1.0 + 3.0 * ease(0.0, 0.2, age) * ease(seconds_of_flare, 0.5, age)
+}
 
 // A ring that keeps spreading from a place, to draw the eye there.
 pub fn paint_ripple(pen: Pen, at: Point, radius: F64, color: Str, seconds: F64) {

@@ -1,6 +1,6 @@
 // Everything that moves, and what a person can ask of it. Nothing here knows about the page.
 import ../rules/cheese { Cheese, has_only_aged }
-import ../rules/diary { moves_in }
+import ../rules/diary { moves_in, walk_in }
 import ../rules/grid { Point }
 import ../rules/mold { Mold, ticks_a_second }
 import ../rules/retrace { retraced }
@@ -74,7 +74,8 @@ pub fn Game.new(number: WheelNumber, screen: Point, has_begun: Bool = false) -> 
 
 // Goes on from a diary's marks, pulled back. It's none if the wheel doesn't allow their walk.
 pub fn Game.resumed(number: WheelNumber, marks: [u8], screen: Point) -> Game? {
-  claim if result is some(game) { game.errand is :drifting }
+  claim if result is some(game) { game.errand is :drifting and game.camera.is_pulled_back() }
+  claim if result is some(game) { walk_in(game.cheese.diary.marks) == walk_in(marks) }
 
   wheel = Wheel(number)
   cheese = try retraced(fresh_cheese(wheel), moves_in(marks))

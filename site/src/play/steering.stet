@@ -69,7 +69,8 @@ pub fn has_glint(wander: Wander, spot: Size) -> Bool {
 }
 
 pub fn nearest_glint(wander: Wander, place: Point) -> Size? {
-  List.filled_by(wander.maze.spots.size, spot => Size(spot))
+  List
+    .filled_by(wander.maze.spots.size, spot => Size(spot))
     .filter(spot => has_glint(wander, spot))
     .min_by(spot => distance(wander.place_of(spot), place))
 }

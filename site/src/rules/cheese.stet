@@ -1,6 +1,6 @@
 // The one cheese that every view shows. It ties the air that the mold gets to the breath's walk.
 import ../wheel/shapes { points_along }
-import ./diary { Diary }
+import ./diary { Diary, walk_in }
 import ./grid { Cell, cell_at }
 import ./maze { Maze, Spot }
 import ./mold { Mold, Paste, has_not_faded }
@@ -24,6 +24,11 @@ pub type Cheese { pub readonly wander: Wander, pub readonly mold: Mold, pub read
   claim every cell, _ in @mold.air { @wander.open_chambers.has(@mold.paste.chambers[cell]) }
   // And there's some at every spot where it has been.
   claim every spot in @wander.visited { @mold.air_at(cell_at(@wander.maze.spots[spot].at)) > 0 }
+  // The diary has every step and every piercing, and no others.
+  claim every spot: Size {
+    @wander.visited.has(spot) == (spot == 0 or walk_in(@diary.marks).has(spot))
+  }
+  claim @wander.bores.size == walk_in(@diary.marks).count_of(-1)
   claim every method { has_only_aged(old self, self) }
 
 spec fn is_on_walk(cell: Cell, wander: Wander) -> Bool {
@@ -50,7 +55,9 @@ fn is_set_in(maze: Maze, paste: Paste) -> Bool {
 
 pub fn Cheese.checked(take maze: Maze, take paste: Paste) -> Cheese? {
   claim (result is not none) == is_set_in(maze, paste)
-  claim if result is some(cheese) { identical(cheese.wander.maze, old maze) }
+  claim if result is some(cheese) {
+    identical(cheese.wander.maze, old maze) and cheese.diary.marks.is_empty()
+  }
 
   if not is_set_in(maze, paste) { return none }
   wander = Wander(maze)
@@ -72,14 +79,21 @@ pub fn Cheese.step(edit self, to: Size) -> ignorable Bool {
   claim identical(@wander.open_chambers, old @wander.open_chambers)
   claim identical(@wander.bores, old @wander.bores)
 
+  claim if result { walk_in(@diary.marks) == walk_in(old @diary.marks) + [to] }
+
   from = @wander.at
   if not @wander.step(to) { return false }
   @diary.note_step(to)
   (start, end) = (@wander.maze.spots[from], @wander.spot())
+  prove every cell, _ in @mold.air { is_on_walk(cell, @wander) }
   @mold.give_air(cell_at(end.at), passing_air)
   if start.chamber == end.chamber { return true }
 
+  prove @wander.crossings.has((from, to))
   for cell in cells_between(start, end) {
+    invariant every aired, _ in @mold.air { is_on_walk(aired, @wander) }
+
+    prove is_on_walk(cell, @wander)
     chamber = @mold.paste.chambers[cell]
     if chamber == start.chamber or chamber == end.chamber { @mold.give_air(cell, passing_air) }
   }
@@ -92,6 +106,7 @@ pub fn Cheese.pierce(edit self) -> ignorable Bool {
   claim if not result { identical(self, old self) }
   claim if @wander.spot().beyond is some(beyond) { @wander.can_pass(@wander.at, beyond) }
   claim identical(@mold, old @mold)
+  claim if result { walk_in(@diary.marks) == walk_in(old @diary.marks) + [-1] }
   claim @wander.at == old @wander.at and identical(@wander.visited, old @wander.visited)
 
   if not @wander.pierce() { return false }
@@ -111,13 +126,14 @@ pub fn Cheese.ripen(edit self) {
 // The same, but only these cells take up their air. This and `settle` are for retrace.stet.
 pub fn Cheese.ripen_from(edit self, sources: [Cell]) {
   claim identical(@wander, old @wander) and @mold.now == old @mold.now + 1
+  claim walk_in(@diary.marks) == walk_in(old @diary.marks)
 
   @linger()
   @mold.grow_from(sources)
 }
 
 pub fn Cheese.settle(edit self, sources: [Cell]) {
-  claim identical(@wander, old @wander)
+  claim identical(@wander, old @wander) and identical(@diary, old @diary)
 
   @mold.settle(sources)
 }

@@ -23,12 +23,32 @@ const piercing_mark = 208
 pub type Move = step(to: Int) | pierce | wait(ticks: Int)
 
 pub type Diary { pub readonly marks: List<u8> = [], spot: Size = 0, rest: Int = 0 }
+  claim @spot == @marks.sum(hop_of)
+
+// The walk that some marks tell of: the spot of each step in turn, and -1 for each piercing.
+pub spec fn walk_in(marks: [u8]) -> [Int] {
+  last = marks.last() else return []
+  earlier = walk_in(marks[..marks.size - 1])
+  if last < first_stride_mark { return earlier + [marks.sum(hop_of)] }
+  if last == piercing_mark { earlier + [-1] } else { earlier }
+}
+
+pub spec fn walk_of(move: Move) -> [Int] {
+  match move {
+    :step(to) => [to]
+    :pierce => [-1]
+    :wait(_) => []
+  }
+}
 
 pub fn Diary.new() -> Diary { Diary {} }
 
 pub fn Diary.note_step(edit self, to: Size) {
+  claim walk_in(@marks) == walk_in(old @marks) + [to]
+
   var hop = Int(to) - @spot
   while not (-24 <= hop <= 23) {
+    invariant @marks.sum(hop_of) + hop == to and walk_in(@marks) == walk_in(old @marks)
     decreases (2 * hop + 1).abs()
 
     strides = (hop + 24).floor_div(stride).clamp(-32, 31)
@@ -41,11 +61,15 @@ pub fn Diary.note_step(edit self, to: Size) {
 }
 
 pub fn Diary.note_piercing(edit self) {
+  claim walk_in(@marks) == walk_in(old @marks) + [-1]
+
   @marks.push(piercing_mark)
   @rest = 0
 }
 
 pub fn Diary.note_tick(edit self) {
+  claim walk_in(@marks) == walk_in(old @marks)
+
   if @rest >= longest_rest { return }
   @rest += 1
   if @marks.last() is some(last) and has_room_for_tick(last) {
@@ -69,8 +93,12 @@ fn ticks_of(mark: u8) -> Int {
 }
 
 pub fn moves_in(marks: [u8]) -> List<Move> {
+  claim result.flat_map(walk_of) == walk_in(marks)
+
   var moves = List<Move>(), spot = 0
-  for mark in marks {
+  for i, mark in marks {
+    invariant spot == marks[..i].sum(hop_of) and moves.flat_map(walk_of) == walk_in(marks[..i])
+
     spot += hop_of(mark)
     if mark < first_stride_mark { moves.push(:step(spot)) }
     if mark == piercing_mark { moves.push(:pierce) }

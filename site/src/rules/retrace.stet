@@ -5,7 +5,7 @@
 // only gathers air, until the last moment at which it was still and its blue would be ripe by the
 // end. It's then settled at once, and grows tick by tick from there.
 import ./cheese { Cheese }
-import ./diary { Move, ticks_to_settle }
+import ./diary { Move, ticks_to_settle, walk_in, walk_of }
 import ./grid { Cell }
 import ./maze { Maze }
 import ./mold { Mold, ticks_to_ripen }
@@ -26,15 +26,22 @@ pub fn allows(maze: Maze, moves: [Move]) -> Bool {
 
 // Makes the moves in a fresh cheese. It's none if they're a walk that the maze doesn't allow.
 pub fn retraced(take cheese: Cheese, moves: [Move]) -> Cheese? {
+  require cheese.diary.marks.is_empty()
+  claim if result is some(back) { walk_in(back.diary.marks) == moves.flat_map(walk_of) }
+
   if not allows(cheese.wander.maze, moves) { return none }
   wakes_at = waking_ticks(cheese.wander.maze, moves)
   alarms = Set.of(wakes_at)
   var awake = List<Cell>(), aired = 0
-  for move in moves {
+  for i, move in moves {
+    invariant walk_in(cheese.diary.marks) == moves[..i].flat_map(walk_of)
+
     match move {
       :step(to) => if not cheese.step(to) { return none }
       :pierce => if not cheese.pierce() { return none }
       :wait(ticks) => for _ in 0..ticks {
+        invariant walk_in(cheese.diary.marks) == moves[..i].flat_map(walk_of)
+
         now = cheese.mold.now
         if cheese.mold.air.size != aired or alarms.has(now) {
           aired = cheese.mold.air.size

@@ -25,6 +25,7 @@ pub type Wander {
       and @open_chambers.has(@maze.spots[beyond].chamber)
   }
   claim every step in @crossings { @visited.has(step.0) and @visited.has(step.1) }
+  claim every step in @crossings { @bores.get(step.0) == step.1 or @bores.get(step.1) == step.0 }
   // Every chamber but the first stays sealed until there's a bore into it.
   claim every chamber in @open_chambers {
     chamber == @maze.spots[0].chamber

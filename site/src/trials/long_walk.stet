@@ -37,7 +37,9 @@ pub fn marks_of_an_hour(maze: Maze, chamber_count: Int, minutes_of_touring: Int)
 
   walker.go_to((_, spot) => spot == 0)
   while walker.ticks < ticks_an_hour - minutes_of_touring * 60 * ticks_a_second {
-    walker.go_to((wander, spot) => maze.spots[spot].chamber == 0 and wander.place_of(spot).length() > 200.0)
+    walker.go_to(
+      (wander, spot) => maze.spots[spot].chamber == 0 and wander.place_of(spot).length() > 200.0
+    )
     walker.go_to((_, spot) => spot == 0)
   }
 
