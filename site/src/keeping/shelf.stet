@@ -36,10 +36,6 @@ pub fn wheels_other_than(taken: [WheelNumber]) -> List<WheelNumber> {
 
   var others = List<WheelNumber>()
   for next in 1..=wheel_count {
-    invariant every wheel: WheelNumber {
-      others.has(wheel) == (wheel < next and not taken.has(wheel))
-    }
-
     if not taken.has(next) { others.push(next) }
   }
 

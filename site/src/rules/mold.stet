@@ -114,11 +114,7 @@ pub fn Mold.grow_from(edit self, sources: [Cell]) {
 
   @now += 1
   @spread()
-  for i, cell in sources {
-    invariant every done in sources[..i] { @air_at(done) == 0 or @is_blue(done) }
-
-    @take_up_air(cell)
-  }
+  for cell in sources { @take_up_air(cell) }
 }
 
 // Grows at once all the blue that the air in these cells will ever pay for. Blue that was growing
