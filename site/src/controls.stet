@@ -22,7 +22,9 @@ var is_pinching = false
 var held_keys = Map<Text, Point>()
 
 fn aim_at(event: PointerEvent) {
-  if @held_keys.is_empty() { session.ask(:aim(:pixel(vec2(event.x, event.y)))) }
+  if not @held_keys.is_empty() { return }
+  pixel = vec2(event.x, event.y)
+  session.ask(:aim(if event.touch { :finger(pixel) } else { :pixel(pixel) }))
 }
 
 pub fn press(event: PointerEvent) {

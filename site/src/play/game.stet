@@ -21,8 +21,12 @@ const ticks_of_trail = 18
 // Cracks that meet this near the middle of a wall look as if they end there.
 const wall_side = 45.0
 
-// What the breath drifts toward.
-pub type Aim = nowhere | pixel(Point) | place(Point) | heading(Point)
+// A hand may nudge the mouse by this many pixels without meaning to.
+const mouse_slip = 8.0
+
+// What the breath drifts toward: the mouse's pixel, a finger's, a place in the wheel, or a key's
+// way.
+pub type Aim = nowhere | pixel(Point) | finger(Point) | place(Point) | heading(Point)
 
 pub type Request =
   | aim(Aim)
@@ -56,6 +60,8 @@ pub type Game {
   // The furthest that the breath has got along its heading. The target is measured from here, so
   // that it holds still while the breath backs round a curd.
   headway: Point = origin,
+  // Where the mouse was left lying. It doesn't steer until it has moved away from there.
+  still_mouse: Point? = none,
   pub screen: Point,
 }
   claim identical(@cheese.wander.maze, @wheel.maze)
@@ -112,7 +118,7 @@ pub fn Game.handle(edit self, request: Request) {
   claim request is :click(_) | :tap(_) | :pierce or identical(@errand, old @errand)
 
   match request {
-    :aim(aim) => if aim != @aim { (@aim, @headway) = (aim, @breath.at) }
+    :aim(aim) => @steer(aim)
     :let_go => @aim = if @target() is some(place) { :place(place) } else { :nowhere }
     :click(_) | :tap(_) if @camera.is_pulled_back() => @camera.wanted_distance = 0.0
     // This is most likely the second half of a double click.
@@ -123,6 +129,24 @@ pub fn Game.handle(edit self, request: Request) {
     :switch_view => @camera.wanted_distance = if @camera.is_pulled_back() { 0.0 } else { 1.0 }
     :zoom(factor) => @camera.zoom(factor)
   }
+
+  if @camera.is_pulled_back() { @drop_idle_aim() }
+}
+
+fn Game.steer(edit self, aim: Aim) {
+  if aim is :pixel(pixel) {
+    if @camera.is_pulled_back() { @still_mouse = pixel }
+    if @still_mouse is some(lay_at) and distance(pixel, lay_at) <= mouse_slip { return }
+    @still_mouse = none
+  }
+
+  if aim != @aim { (@aim, @headway) = (aim, @breath.at) }
+}
+
+// An aim that nobody is holding would draw the breath away as the view came back in.
+fn Game.drop_idle_aim(edit self) {
+  if @aim is :pixel(pixel) { @still_mouse = pixel }
+  if @aim is :pixel(_) | :place(_) { @aim = :nowhere }
 }
 
 pub fn Game.dead_end_at_hand(self) -> Size? { dead_end_near(@cheese.wander, @cheese.wander.at) }
@@ -232,7 +256,9 @@ fn Game.target(self) -> Point? {
   if not @camera.is_close() { return none }
   match @aim {
     :nowhere => none
-    :pixel(pixel) => @frame().to_wheel(pixel)
+    // This is most likely the second half of a double tap.
+    :finger(_) if @camera.is_rushing_in() => none
+    :pixel(pixel) | :finger(pixel) => @frame().to_wheel(pixel)
     :place(place) => place
     :heading(heading) => @headway + (try heading.normalize()) * 110.0
   }

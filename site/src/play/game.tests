@@ -197,6 +197,91 @@ test "however the window was pulled back, pressing it twice only drifts in" {
   expect game.errand is :going_to_pierce(_)
 }
 
+// The ticket's walk. It ends pulled back, with the breath at the top of the second chamber.
+pub fn after_the_walk() -> Game {
+  var game = after_first_walk(7)
+  game.handle(:aim(:heading(vec2(0.0, -1.0))))
+  game.wait(5)
+  game.handle(:aim(:nowhere))
+  game.handle(:switch_view)
+  game.wait(3)
+  game
+}
+
+// These two send all that the controls do.
+fn Game.click(edit self, pixel: Point) {
+  @handle(:aim(:pixel(pixel)))
+  @handle(:click(pixel))
+}
+
+fn Game.tap(edit self, pixel: Point) {
+  @handle(:aim(:finger(pixel)))
+  @advance(0.1, _ => {})
+  @handle(:let_go)
+  @handle(:tap(pixel))
+}
+
+const cave: Point = vec2(100.0, 400.0)
+const rind: Point = vec2(640.0, 50.0)
+const below: Point = vec2(640.0, 780.0)
+
+type WayIn = click(Point) | tap(Point) | double_tap(Point) | key | scroll
+
+test "drifting back in leaves the breath where it was, until the mouse is really moved" {
+  set_time_limit(2m)
+  var game = after_the_walk()
+  before = copy game.cheese.wander
+  game.handle(:aim(:pixel(below)))
+  var mouse = below
+  match each(
+    WayIn.click(cave),
+    WayIn.click(rind),
+    WayIn.tap(rind),
+    WayIn.double_tap(cave),
+    WayIn.key,
+    WayIn.scroll,
+  ) {
+    :click(pixel) => {
+      game.click(pixel)
+      mouse = pixel
+    }
+    :tap(pixel) => game.tap(pixel)
+    :double_tap(pixel) => {
+      game.tap(pixel)
+      game.advance(0.5, _ => {})
+      game.tap(pixel)
+    }
+    :key => game.handle(:switch_view)
+    :scroll => game.handle(:zoom(5.0))
+  }
+
+  game.wait(3)
+  game.handle(:aim(:pixel(mouse + vec2(2.0, 2.0))))
+  game.wait(3)
+  expect game.camera.distance == 0.0 and game.cheese.wander == before and game.needles.size == 1
+  game.handle(:aim(:pixel(screen_middle + vec2(0.0, 200.0))))
+  game.wait(1)
+  expect game.breath.at.y > before.spot().at.y + 50.0
+}
+
+test "an aim from before the pull back doesn't draw the breath on afterward, unless it's held" {
+  var game = close_game()
+  (aim, is_held) = each(
+    (Aim.pixel(above), false),
+    (Aim.place(vec2(0.0, -300.0)), false),
+    (Aim.finger(above), true),
+    (Aim.heading(vec2(0.0, -1.0)), true),
+  )
+  game.handle(:aim(aim))
+  game.wait(1)
+  game.handle(:switch_view)
+  game.wait(2)
+  rest = game.breath.at
+  game.handle(:switch_view)
+  game.wait(3)
+  expect (game.breath.at != rest) == is_held
+}
+
 fn random_request(edit rng: Rng) -> Request {
   pixel = vec2(1280.0 * rng.float(), 800.0 * rng.float())
   match rng.below(12) {

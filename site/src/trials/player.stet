@@ -95,22 +95,25 @@ fn Player.goal_along(self, way: [Size]) -> Size? {
 
 // The player holds each aim until the breath rests.
 fn Player.drift_to(edit self, goal: Size) {
-  @ask(:aim(:pixel(@pixel_of(goal))))
-  if @hand == :finger { @ask(:let_go) }
+  @point_at(@pixel_of(goal))
   @pass_frame()
   while @game.breath.next is not none and not @has_given_up() {
-    if @hand == :mouse { @ask(:aim(:pixel(@pixel_of(goal)))) }
+    if @hand == :mouse { @point_at(@pixel_of(goal)) }
     @pass_frame()
   }
 }
 
 fn Player.pierce(edit self) {
   pixel = @pixel_of(@game.cheese.wander.at)
-  @ask(:aim(:pixel(pixel)))
-  if @hand == :finger { @ask(:let_go) }
+  @point_at(pixel)
   @ask(if @hand == :mouse { :click(pixel) } else { :tap(pixel) })
   @pass_frame()
   while @game.errand is not :drifting and not @has_given_up() { @pass_frame() }
+}
+
+fn Player.point_at(edit self, pixel: Point) {
+  @ask(:aim(if @hand == :mouse { :pixel(pixel) } else { :finger(pixel) }))
+  if @hand == :finger { @ask(:let_go) }
 }
 
 fn Player.pixel_of(self, spot: Size) -> Point {
