@@ -41,7 +41,7 @@ test "a wander comes back as it was, after a reload or after a day, and goes on 
   wait(2250ms)
   expect page.tab.browser_messages() == [] and page.tab.address() == "/?wheel=7"
   expect heading(page.tab) == "Wheel 7 · 2 of 37 chambers open" and notice(page.tab) == ""
-  expect page.tab.is_visible("Click or tap the window to drift back in.")
+  expect page.tab.is_visible("Click or tap a place in the window to go there.")
   expect page.compare().count(sample => sample.look == :sea_green) >= 5
 
   page.player.wait(60.0)

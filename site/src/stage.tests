@@ -143,7 +143,7 @@ test "pulled back, the hint is clear of the window, its light on the floor, and 
     tab.resize(width, height)
     wait(250ms)
     frame = Camera {}.frame(vec2(F64(width), F64(height)))
-    hint = tab.bounding_box(css(".hint", text: "Click or tap the window to drift back in."))
+    hint = tab.bounding_box(css(".hint", text: "Click or tap a place in the window to go there."))
     (near, far) = (
       frame.to_wheel(vec2(hint.x, hint.y)),
       frame.to_wheel(vec2(hint.x + hint.width, hint.y + hint.height)),

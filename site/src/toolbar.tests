@@ -42,7 +42,7 @@ test "it can be played by keys alone, and a key that's let go during the help is
   expect tab.count(css(".hint.silent")) == 1
   tab.press("z")
   wait(500ms)
-  expect tab.is_visible("Click or tap the window to drift back in.")
+  expect tab.is_visible("Click or tap a place in the window to go there.")
   tab.reload()
   expect tab.browser_messages() == []
 }

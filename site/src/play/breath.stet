@@ -14,7 +14,12 @@ pub data Breath { at: Point, next: Size? = none, speed: F64 = 0.0 }
 pub fn Breath.drift(edit self, edit cheese: Cheese, seconds: F64, choose: fn(Wander) -> Size?) {
   top_speed = if cheese.wander.spot().is_in_hollow { speed_in_hollow } else { speed_in_crack }
   @speed += (top_speed - @speed) * (1.0 - (-5.0 * seconds).exp())
-  var left = @speed * seconds
+  @glide(edit cheese, @speed * seconds, choose)
+}
+
+// The same, but it goes a given length, unless it comes to rest first.
+pub fn Breath.glide(edit self, edit cheese: Cheese, length: F64, choose: fn(Wander) -> Size?) {
+  var left = length
   loop {
     if @next is none { @next = choose(cheese.wander) }
     next = @next else break

@@ -20,7 +20,7 @@ pub fn Frame.shows(self, point: Point, radius: F64) -> Bool {
 }
 
 // The breath can go this far from the middle of the close view before the view follows it.
-const slack = 70.0
+const usual_slack = 70.0
 const seconds_to_pull_back = 1.8
 const pulled_back_distance = 0.75
 
@@ -41,8 +41,8 @@ pub fn Camera.zoom(edit self, factor: F64) {
   }
 }
 
-pub fn Camera.follow(edit self, breath: Point, seconds: F64) {
-  away = breath - @focus
+pub fn Camera.follow(edit self, place: Point, seconds: F64, slack: F64 = usual_slack) {
+  away = place - @focus
   excess = max(away.length() - slack, 0.0)
   @focus += away.normalize_or_zero() * (excess * (1.0 - (-4.0 * seconds).exp()))
 

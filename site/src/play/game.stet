@@ -7,9 +7,11 @@ import ../rules/retrace { retraced }
 import ../rules/wander { Wander }
 import ../wheel/paste { cheese_of }
 import ../wheel/shapes { distance, origin }
+import ../wheel/tracery { glass_radius }
 import ../wheel/wheel { Wheel, WheelNumber }
 import ./breath { Breath }
 import ./camera { Camera, Frame }
+import ./journey { Journey }
 import ./needle { Needle, needles_of }
 import ./steering {
   bore_along, dead_end_near, dead_end_reach, nearest_glint, route_to, route_toward,
@@ -23,6 +25,9 @@ const wall_side = 45.0
 
 // A hand may nudge the mouse by this many pixels without meaning to.
 const mouse_slip = 8.0
+
+// Two presses that are closer together than this are a double click.
+const seconds_of_double_click = 1.0
 
 // What the breath drifts toward: the mouse's pixel, a finger's, a place in the wheel, or a key's
 // way.
@@ -42,6 +47,9 @@ pub type Errand = drifting | going_to_pierce(end: Size) | awaiting_needle(lands_
 // A glint that's showing where a needle would come.
 pub data Flare { spot: Size, began_at: F64 }
 
+// A place that has been pressed on the distant window.
+data Destination { place: Point, chosen_at: F64 }
+
 pub type Game {
   pub readonly wheel: Wheel,
   pub readonly cheese: Cheese,
@@ -49,6 +57,9 @@ pub type Game {
   // Where the breath was at each of the last few ticks, newest first.
   pub readonly trail: List<Point> = [],
   pub readonly errand: Errand = :drifting,
+  // A destination waits here until any piercing is done, and then becomes a journey.
+  destination: Destination? = none,
+  pub readonly journey: Journey? = none,
   pub readonly needles: List<Needle> = [],
   pub readonly seconds: F64 = 0.0,
   pub readonly has_begun: Bool = false,
@@ -117,10 +128,13 @@ pub fn Game.handle(edit self, request: Request) {
   claim identical(@cheese, old @cheese)
   claim request is :click(_) | :tap(_) | :pierce or identical(@errand, old @errand)
 
+  was_pulled_back = @camera.is_pulled_back()
+  if was_pulled_back and request is :click(pixel) { @still_mouse = pixel }
   match request {
     :aim(aim) => @steer(aim)
     :let_go => @aim = if @target() is some(place) { :place(place) } else { :nowhere }
-    :click(_) | :tap(_) if @camera.is_pulled_back() => @camera.wanted_distance = 0.0
+    :click(_) | :tap(_) | :pierce if @journey is not none => {}
+    :click(pixel) | :tap(pixel) if was_pulled_back => @press_window(@frame().to_wheel(pixel))
     // This is most likely the second half of a double click.
     :click(_) | :tap(_) if @camera.is_rushing_in() => {}
     :click(_) if @dead_end_at_hand() is not none => @pierce_here()
@@ -130,12 +144,24 @@ pub fn Game.handle(edit self, request: Request) {
     :zoom(factor) => @camera.zoom(factor)
   }
 
+  // Pulling back, or drifting in by another means, is a change of mind.
+  if @camera.is_pulled_back() != was_pulled_back { (@destination, @journey) = (none, none) }
   if @camera.is_pulled_back() { @drop_idle_aim() }
+}
+
+fn Game.press_window(edit self, place: Point) {
+  if @destination is some(first) and @seconds < first.chosen_at + seconds_of_double_click { return }
+  if @has_begun and place.length() < glass_radius {
+    @destination = Destination { place, chosen_at: @seconds }
+    @aim = :nowhere
+  } else {
+    @camera.wanted_distance = 0.0
+  }
 }
 
 fn Game.steer(edit self, aim: Aim) {
   if aim is :pixel(pixel) {
-    if @camera.is_pulled_back() { @still_mouse = pixel }
+    if @camera.is_pulled_back() or @journey is not none { @still_mouse = pixel }
     if @still_mouse is some(lay_at) and distance(pixel, lay_at) <= mouse_slip { return }
     @still_mouse = none
   }
@@ -199,14 +225,32 @@ pub fn Game.advance(edit self, seconds: F64, after_tick: fn(Mold)) {
 
   @seconds += seconds
   if not @camera.is_pulled_back() { @has_begun = true }
-  @move_breath(seconds)
-  @camera.follow(@breath.at, seconds)
+  if @errand is :drifting and @destination.take() is some(chosen) {
+    @journey = Journey(@cheese.wander, @breath, chosen.place)
+    @camera.wanted_distance = 0.0
+  }
+
+  if @journey.take() is some(journey) {
+    @go_on(journey, seconds)
+  } else {
+    @move_breath(seconds)
+    @camera.follow(@breath.at, seconds)
+  }
+
   while F64(@cheese.mold.now + 1) * seconds_a_tick <= @seconds {
     @cheese.ripen()
     after_tick(@cheese.mold)
     @trail.insert(0, @breath.at)
     @trail.truncate(ticks_of_trail)
   }
+}
+
+// The view makes straight for the journey's end, however the breath has to wind.
+fn Game.go_on(edit self, take journey: Journey, seconds: F64) {
+  journey.carry(edit @breath, edit @cheese, seconds)
+  @camera.follow(journey.end, seconds, slack: 0.0)
+  @headway = @breath.at
+  if not journey.is_over() { @journey = journey }
 }
 
 fn Game.move_breath(edit self, seconds: F64) {
@@ -251,9 +295,9 @@ fn Game.call_needle(edit self) {
   @needles.push(called)
 }
 
-// The breath rests while the whole window is being looked at.
+// The breath isn't steered on a journey, or while the whole window is being looked at.
 fn Game.target(self) -> Point? {
-  if not @camera.is_close() { return none }
+  if @journey is not none or not @camera.is_close() { return none }
   match @aim {
     :nowhere => none
     // This is most likely the second half of a double tap.

@@ -179,12 +179,12 @@ test "a click on a dead end that's further off sends the breath to pierce it" {
   expect game.cheese.wander.open_chambers.has(1)
 }
 
-test "however the window was pulled back, pressing it twice only drifts in" {
+test "however the window was pulled back, pressing the cave twice only drifts in" {
   set_time_limit(2m)
   var game = at_top_of_heart()
   far = each(0.76, 1.0)
   game.camera = Camera { ..game.camera, distance: far, wanted_distance: far }
-  pixel = game.frame().to_screen(game.breath.at)
+  pixel = vec2(20.0, 20.0)
   press = each(Request.click(pixel), Request.tap(pixel))
   game.handle(press)
   game.advance(each(0.0, 0.25, 0.5), _ => {})
@@ -209,16 +209,16 @@ pub fn after_the_walk() -> Game {
 }
 
 // These two send all that the controls do.
-fn Game.click(edit self, pixel: Point) {
-  @handle(:aim(:pixel(pixel)))
-  @handle(:click(pixel))
+pub fn click(edit game: Game, pixel: Point) {
+  game.handle(:aim(:pixel(pixel)))
+  game.handle(:click(pixel))
 }
 
-fn Game.tap(edit self, pixel: Point) {
-  @handle(:aim(:finger(pixel)))
-  @advance(0.1, _ => {})
-  @handle(:let_go)
-  @handle(:tap(pixel))
+pub fn tap(edit game: Game, pixel: Point) {
+  game.handle(:aim(:finger(pixel)))
+  game.advance(0.1, _ => {})
+  game.handle(:let_go)
+  game.handle(:tap(pixel))
 }
 
 const cave: Point = vec2(100.0, 400.0)
@@ -242,14 +242,14 @@ test "drifting back in leaves the breath where it was, until the mouse is really
     WayIn.scroll,
   ) {
     :click(pixel) => {
-      game.click(pixel)
+      click(edit game, pixel)
       mouse = pixel
     }
-    :tap(pixel) => game.tap(pixel)
+    :tap(pixel) => tap(edit game, pixel)
     :double_tap(pixel) => {
-      game.tap(pixel)
+      tap(edit game, pixel)
       game.advance(0.5, _ => {})
-      game.tap(pixel)
+      tap(edit game, pixel)
     }
     :key => game.handle(:switch_view)
     :scroll => game.handle(:zoom(5.0))
@@ -296,6 +296,17 @@ fn random_request(edit rng: Rng) -> Request {
   }
 }
 
+// The breath is on its spot, or on the line from there to one that a crack or a bore leads to.
+pub fn expect_on_its_way(game: Game) {
+  wander = game.cheese.wander
+  (from, to) = (wander.spot().at, wander.place_of(game.breath.next else wander.at))
+  expect (distance(from, game.breath.at) + distance(game.breath.at, to)).is_near(
+    distance(from, to),
+    1e-6,
+  )
+  if game.breath.next is some(next) { expect wander.can_pass(wander.at, next) }
+}
+
 test "whatever is asked, the breath never leaps, and each needle makes one bore" {
   set_time_limit(5m)
   number = each(3, 4)
@@ -303,8 +314,10 @@ test "whatever is asked, the breath never leaps, and each needle makes one bore"
   for _ in 0..600 {
     before = game.breath.at
     if rng.chance(0.3) { game.handle(random_request(edit rng)) }
+    may_rush = game.journey is not none or game.destination is not none
     game.advance(0.1, _ => {})
-    expect distance(before, game.breath.at) <= 15.001
+    expect may_rush or distance(before, game.breath.at) <= 15.001
+    expect_on_its_way(game)
     landed = game.needles.count(needle => needle.lands_at <= game.seconds)
     expect game.cheese.wander.bores.size == landed
   }

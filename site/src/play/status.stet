@@ -13,7 +13,7 @@ pub table Hint | words: Str {
   needle       | "Here comes the cheesemaker's needle…"
   missed       | "The needle only comes to a dead end."
   all_open     | "Every chamber is open. Pull back to see your window."
-  pulled_back  | "Click or tap the window to drift back in."
+  pulled_back  | "Click or tap a place in the window to go there."
 }
 
 pub data Status {
@@ -37,6 +37,7 @@ fn hint_for(game: Game) -> Hint {
   if not game.has_begun { return :welcome }
   if game.camera.is_pulled_back() { return :pulled_back }
   if game.errand is not :drifting { return :needle }
+  if game.journey is not none { return :quiet }
 
   dead_end = game.dead_end_at_hand()
   if dead_end is some(end) and wander.is_sealed_beyond(end) { return :pierce }

@@ -1,5 +1,4 @@
-// Chooses the breath's way. It looks only a short way ahead, so that it rounds a curd by itself
-// but leaves the wandering to the person.
+// Chooses the breath's way. While it drifts it looks only a short way ahead, so that it rounds a curd by itself but leaves the wandering to the person.
 import ../rules/grid { Point }
 import ../rules/maze { retrace }
 import ../rules/wander { Wander }
@@ -49,6 +48,13 @@ pub fn route_toward(wander: Wander, target: Point) -> List<Size> {
   best = found.lengths.keys()
     .min_by(spot => distance(wander.place_of(spot), target) + reluctance * found.lengths[spot])
   retrace(found.came_from, best else wander.at)
+}
+
+// The shortest way, however long, to the spot that's nearest a place of all that can be reached.
+pub fn route_nearest(wander: Wander, start: Size, place: Point) -> List<Size> {
+  found = survey(wander, start, range: F64.infinity())
+  nearest = found.lengths.keys().min_by(spot => distance(wander.place_of(spot), place))
+  retrace(found.came_from, nearest else start)
 }
 
 // The far end of a bore that runs along a heading more nearly than any other way from here does.
