@@ -75,17 +75,17 @@ pub fn key_down(event: KeyEvent) {
   if event.ctrl or event.meta or event.alt { return }
   event.prevent_default()
   @held_keys[event.code] = heading
-  follow_keys()
+  session.ask(if event.repeat { :keep_heading(held_heading()) } else { :aim(:heading(held_heading())) })
 }
 
 pub fn key_up(event: KeyEvent) {
-  if @held_keys.swap_remove(event.code) is not none { follow_keys() }
+  if @held_keys.swap_remove(event.code) is not none { session.ask(:keep_heading(held_heading())) }
 }
 
-fn follow_keys() {
+fn held_heading() -> Point {
   var sum = vec2(0.0, 0.0)
   for _, heading in @held_keys { sum += heading }
-  session.ask(:aim(:heading(sum)))
+  sum
 }
 
 // A key that's let go in another window is never reported.
@@ -93,6 +93,6 @@ task release_keys {
   loop {
     await Window.wait_for(["blur"])
     @held_keys.clear()
-    follow_keys()
+    session.ask(:keep_heading(held_heading()))
   }
 }

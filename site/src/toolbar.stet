@@ -97,6 +97,9 @@ pub view Help() {
         "Dim chambers are sealed. Drift to a glint of gold at a dead end, and click, tap or press Space. The needle opens that one wall, and its light pales the blue for a moment. If it doesn't come, the nearest glint flares."
       </p>
       <p>
+        "Pull back, and click or tap a place in the window to go there. You rush along the cracks, as near to it as you can get, and wait until you steer again. Press the rind or the cave to drift in where you were."
+      </p>
+      <p>
         "Your wander is kept in the cellar, on this device, and doesn't ripen while it's there. The cellar holds 24, one for each wheel, until you throw them away."
       </p>
       <shortcuts.Sheet commands={@commands}/>

@@ -35,6 +35,8 @@ pub type Aim = nowhere | pixel(Point) | finger(Point) | place(Point) | heading(P
 
 pub type Request =
   | aim(Aim)
+  // The heading of the keys that are still down, when one repeats or is let go.
+  | keep_heading(Point)
   | let_go
   | click(Point)
   | tap(Point)
@@ -63,6 +65,8 @@ pub type Game {
   pub readonly needles: List<Needle> = [],
   pub readonly seconds: F64 = 0.0,
   pub readonly has_begun: Bool = false,
+  // A press from before the first frame wasn't aimed at anything in the window.
+  has_been_shown: Bool = false,
   // When the needle was last asked for with no dead end at hand.
   pub readonly missed_at: F64? = none,
   pub readonly flare: Flare? = none,
@@ -132,6 +136,7 @@ pub fn Game.handle(edit self, request: Request) {
   if was_pulled_back and request is :click(pixel) { @still_mouse = pixel }
   match request {
     :aim(aim) => @steer(aim)
+    :keep_heading(heading) => if @aim != :nowhere { @steer(:heading(heading)) }
     :let_go => @aim = if @target() is some(place) { :place(place) } else { :nowhere }
     :click(_) | :tap(_) | :pierce if @journey is not none => {}
     :click(pixel) | :tap(pixel) if was_pulled_back => @press_window(@frame().to_wheel(pixel))
@@ -151,7 +156,7 @@ pub fn Game.handle(edit self, request: Request) {
 
 fn Game.press_window(edit self, place: Point) {
   if @destination is some(first) and @seconds < first.chosen_at + seconds_of_double_click { return }
-  if @has_begun and place.length() < glass_radius {
+  if @has_begun and @has_been_shown and place.length() < glass_radius {
     @destination = Destination { place, chosen_at: @seconds }
     @aim = :nowhere
   } else {
@@ -224,6 +229,7 @@ pub fn Game.advance(edit self, seconds: F64, after_tick: fn(Mold)) {
   }
 
   @seconds += seconds
+  @has_been_shown = true
   if not @camera.is_pulled_back() { @has_begun = true }
   if @errand is :drifting and @destination.take() is some(chosen) {
     @journey = Journey(@cheese.wander, @breath, chosen.place)

@@ -219,3 +219,13 @@ test "a press on the welcome only drifts in" {
   pass(edit game, 10.0)
   expect has_arrived(game) and not game.has_stepped()
 }
+
+test "a press that was made while a wander was being fetched only drifts in, and its needle comes" {
+  saved = after_the_walk()
+  var game = Game.resumed(7, saved.cheese.diary.marks, saved.screen) else panic("it's a real walk")
+  click(edit game, heart)
+  game.handle(:pierce)
+  pass(edit game, 5.0)
+  expect has_arrived(game) and game.breath.at == saved.breath.at
+  expect status_of(game).open_count == 3
+}

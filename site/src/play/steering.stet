@@ -1,4 +1,5 @@
-// Chooses the breath's way. While it drifts it looks only a short way ahead, so that it rounds a curd by itself but leaves the wandering to the person.
+// Chooses the breath's way. While it drifts it looks only a short way ahead, so that it rounds a
+// curd by itself but leaves the wandering to the person.
 import ../rules/grid { Point }
 import ../rules/maze { retrace }
 import ../rules/wander { Wander }
