@@ -7,7 +7,7 @@ import ../site/src/rules/cheese { Cheese }
 import ../site/src/rules/diary { moves_in }
 import ../site/src/rules/grid { cell_count }
 import ../site/src/rules/retrace { retraced }
-import ../site/src/trials/long_walk { marks_of_an_hour }
+import ../site/src/trials/long_walk { marks_of_an_hour, marks_of_journeys }
 import ../site/src/wheel/paste { cheese_of }
 import ../site/src/wheel/wheel { Wheel, WheelNumber }
 
@@ -24,11 +24,19 @@ fn comes_back(cheese: Cheese, fresh: Cheese) -> Bool {
     and back.mold.vigor == cheese.mold.vigor
 }
 
-fn fault_of(number: WheelNumber, minutes_of_touring: Int) -> Text? {
+type Habit = touring | pacing | journeying
+
+fn fault_of(number: WheelNumber, habit: Habit) -> Text? {
   wheel = Wheel(number)
   fresh = cheese_of(wheel) else return "Wheel {number} doesn't set."
   var cheese = copy fresh
-  for move in moves_in(marks_of_an_hour(wheel.maze, wheel.chambers.size, minutes_of_touring)) {
+  marks = match habit {
+    :touring => marks_of_an_hour(wheel.maze, wheel.chambers.size, 60)
+    :pacing => marks_of_an_hour(wheel.maze, wheel.chambers.size, 3)
+    :journeying => marks_of_journeys(wheel.maze, wheel.chambers.size, 5)
+  }
+
+  for move in moves_in(marks) {
     match move {
       :step(to) => cheese.step(to)
       :pierce => cheese.pierce()
@@ -46,9 +54,10 @@ fn fault_of(number: WheelNumber, minutes_of_touring: Int) -> Text? {
 
 fn main() -> u8 {
   wheels: List<WheelNumber> = [2, 7, 44, 733]
-  faults =
-    parallel.filled_by(8, i => fault_of(wheels[i / 2], [60, 3][i % 2])).filter_map(fault => fault)
+  faults = parallel
+    .filled_by(12, i => fault_of(wheels[i / 3], Habit.all[i % 3]))
+    .filter_map(fault => fault)
   for fault in faults { Console.print(fault) }
-  Console.print("{8 - faults.size} of 8 wanders came back the same every time.")
+  Console.print("{12 - faults.size} of 12 wanders came back the same every time.")
   if faults.is_empty() { 0 } else { 1 }
 }

@@ -18,7 +18,7 @@ Promise.all([...document.querySelectorAll(".cellar img")].map(async picture => {
 """
 
 saves = subprocess.check_output(["stet", "run", "test/support/long_saves.stet"], text=True).split()
-assert len(saves) == 2
+assert len(saves) == 3
 
 with open_wheel(is_timed=True) as tab:
     tab.hold("z", "KeyZ", 2)

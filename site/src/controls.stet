@@ -75,7 +75,9 @@ pub fn key_down(event: KeyEvent) {
   if event.ctrl or event.meta or event.alt { return }
   event.prevent_default()
   @held_keys[event.code] = heading
-  session.ask(if event.repeat { :keep_heading(held_heading()) } else { :aim(:heading(held_heading())) })
+  session.ask(
+    if event.repeat { :keep_heading(held_heading()) } else { :aim(:heading(held_heading())) }
+  )
 }
 
 pub fn key_up(event: KeyEvent) {

@@ -1,5 +1,6 @@
 import random
 import vectors { vec2 }
+import ../rules/retrace { expect_same_cheese }
 import ../trials/player { Player }
 import ../wheel/shapes { polar }
 import ../wheel/wheel { WheelNumber }
@@ -228,4 +229,19 @@ test "a press that was made while a wander was being fetched only drifts in, and
   pass(edit game, 5.0)
   expect has_arrived(game) and game.breath.at == saved.breath.at
   expect status_of(game).open_count == 3
+}
+
+test "a wander of journeys comes back cell for cell, even if it's saved on the way" {
+  set_time_limit(5m)
+  var game = opened(7, 6), rng = random.new(7)
+  for round in 0..30 {
+    click(edit game, game.frame().to_screen(polar(900.0 * rng.float(), 6.3 * rng.float())))
+    pass(edit game, if round % 3 == 0 { 0.5 } else { 3.0 })
+    if round % 5 == 4 {
+      back = Game.resumed(7, game.cheese.diary.marks, game.screen) else panic("it's a real walk")
+      expect_same_cheese(back.cheese, game.cheese)
+    }
+
+    pull_back(edit game)
+  }
 }

@@ -4,9 +4,12 @@
 // other, and blue that has stopped growing depends only on its air. So each chamber sleeps, and
 // only gathers air, until the last moment at which it was still and its blue would be ripe by the
 // end. It's then settled at once, and grows tick by tick from there.
+//
+// Journeys can keep half the wheel awake for an hour, so a tick also passes over the cells that
+// have used all their air.
 import ./cheese { Cheese }
 import ./diary { Move, ticks_to_settle, walk_in, walk_of }
-import ./grid { Cell }
+import ./grid { Cell, cell_at }
 import ./maze { Maze }
 import ./mold { Mold, ticks_to_ripen }
 import ./wander { Wander }
@@ -48,6 +51,8 @@ pub fn retraced(take cheese: Cheese, moves: [Move]) -> Cheese? {
           awake = air_in(cheese.mold, chamber => wakes_at[chamber] <= now)
         }
 
+        spot = cheese.wander.spot()
+        if wakes_at[spot.chamber] <= now { keep_hungry(edit awake, cell_at(spot.at), cheese.mold) }
         cheese.ripen_from(awake)
         if alarms.has(now + 1) {
           cheese.settle(air_in(cheese.mold, chamber => wakes_at[chamber] == now + 1))
@@ -57,6 +62,18 @@ pub fn retraced(take cheese: Cheese, moves: [Move]) -> Cheese? {
   }
 
   cheese
+}
+
+// Leaves the cells that have air to take up, and the one where the breath is about to add some.
+// They stay in the order that air reached them, since growth depends on it.
+fn keep_hungry(edit cells: List<Cell>, lingered_on: Cell, mold: Mold) {
+  cells.retain(cell => cell != lingered_on and mold.air_at(cell) > mold.vigor[cell])
+  position = position_of(lingered_on, mold)
+  cells.insert(cells.partition_point(cell => position_of(cell, mold) < position), lingered_on)
+}
+
+fn position_of(cell: Cell, mold: Mold) -> Int {
+  mold.air.position(cell) else panic("air has reached it")
 }
 
 fn air_in(mold: Mold, is_wanted: fn(u8) -> Bool) -> List<Cell> {
