@@ -1,12 +1,14 @@
 // Going to a place by pressing it on the distant window. These are all on wheel 7.
 import test_tabs { BrowserTab, css, wait }
 import vectors { vec2 }
-import ./keeping/save { Save }
+import ./keeping/save { Save, save_at }
 import ./play/camera { Camera }
 import ./rules/diary { moves_in }
 import ./rules/grid { Point }
+import ./trials/long_walk { marks_of_an_hour }
 import ./visit {
   canvas, click_at, heading, hold_up, is_breath, open_wheel, reload, stored, take_first_walk,
+  visit_wheel,
 }
 import ./wheel/shapes { distance }
 import ./wheel/wheel { Wheel }
@@ -156,6 +158,23 @@ test "a tap on the welcome only drifts in, and leaves the cellar empty" {
   tap_at(tab, 640.0, 320.0)
   wait(13s)
   expect is_breath(tab.color_at(canvas, 640.0, 400.0)) and stored(tab, 7) is none
+}
+
+test "in a finished wheel, the very bottom is under three seconds from the very top" {
+  set_time_limit(5m)
+  tab = open_wheel(2)
+  marks = marks_of_an_hour(Wheel(7).maze, 37, 60)
+  tab.store(:unsent, "cellar/7", Save { ..save_at(1), marks }.text())
+  visit_wheel(tab, 7)
+  wait(1s)
+  click_at(tab, 640.0, 84.0)
+  wait(3s)
+  expect_close_at(tab, vec2(0.0, -1115.0), open_count: 37)
+  pull_back(tab)
+  click_at(tab, 640.0, 642.0)
+  wait(3s)
+  expect_close_at(tab, vec2(0.0, 1115.0), open_count: 37)
+  expect is_breath(tab.color_at(canvas, 640.0, 400.0))
 }
 
 test "keys that were down before the press don't steer after it, and a new one does" {
