@@ -129,8 +129,25 @@ pub fn Game.light_in(self, chamber: u8) -> F64 {
 
 pub fn Game.handle(edit self, request: Request) {
   // So changing the view leaves the cheese just as it was.
-  claim identical(@cheese, old @cheese)
+  claim identical(@cheese, old @cheese) and identical(@breath, old @breath)
   claim request is :click(_) | :tap(_) | :pierce or identical(@errand, old @errand)
+
+  // No press on the distant window calls the needle or calls it off, and nor does one on the way.
+  spec presses_window = request is :click(_) | :tap(_) and (old @camera).is_pulled_back()
+  claim if presses_window or (old @journey) is not none { identical(@errand, old @errand) }
+
+  // Nothing else chooses a place, and nor does a press on the welcome.
+  claim @journey is none or identical(@journey, old @journey)
+  claim @destination is none
+    or identical(@destination, old @destination)
+    or (presses_window and @has_begun)
+
+  // Drifting in by another means leaves nothing behind that would move the breath, unless it's
+  // held.
+  claim if @camera.is_pulled_back() { @aim is not (:pixel(_) | :place(_)) }
+  claim if @camera.is_pulled_back() != (old @camera).is_pulled_back() {
+    @destination is none and @journey is none
+  }
 
   was_pulled_back = @camera.is_pulled_back()
   if was_pulled_back and request is :click(pixel) { @still_mouse = pixel }
@@ -221,12 +238,29 @@ fn Game.go_and_pierce(edit self, end: Size) {
   if @errand is not :awaiting_needle(_) { @errand = :going_to_pierce(end) }
 }
 
+spec fn Game.is_at_rest(self) -> Bool {
+  @errand is :drifting and @destination is none and @journey is none and @breath.next is none
+}
+
+spec fn Game.is_left_alone(self) -> Bool {
+  @is_at_rest() and (@camera.is_pulled_back() or @aim is :nowhere)
+}
+
+spec fn Game.has_stayed(self, before: Game) -> Bool {
+  @is_at_rest()
+    and identical(@cheese.wander, before.cheese.wander)
+    and identical(@breath.at, before.breath.at)
+}
+
 // The mold grows in ticks of its own, so that its pace is the same at any frame rate.
 pub fn Game.advance(edit self, seconds: F64, after_tick: fn(Mold)) {
   // Nothing is pierced unless that has been asked for.
   claim if (old @errand) is :drifting {
     @errand is :drifting and identical(@cheese.wander.bores, old @cheese.wander.bores)
   }
+
+  // A resting breath that has nowhere to go stays there, while it's looked at or isn't steered.
+  claim if (old self).is_left_alone() { @has_stayed(old self) }
 
   @seconds += seconds
   @has_been_shown = true
@@ -244,6 +278,8 @@ pub fn Game.advance(edit self, seconds: F64, after_tick: fn(Mold)) {
   }
 
   while F64(@cheese.mold.now + 1) * seconds_a_tick <= @seconds {
+    invariant if (old self).is_left_alone() { @has_stayed(old self) }
+
     @cheese.ripen()
     after_tick(@cheese.mold)
     @trail.insert(0, @breath.at)
@@ -260,6 +296,8 @@ fn Game.go_on(edit self, take journey: Journey, seconds: F64) {
 }
 
 fn Game.move_breath(edit self, seconds: F64) {
+  claim if (old self).is_left_alone() { @has_stayed(old self) }
+
   match @errand {
     :drifting => {
       if @aim is :heading(heading) and (@breath.at - @headway).dot(heading) > 0.0 {
