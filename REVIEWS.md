@@ -37,3 +37,48 @@ These are gaps that README.md names, or that you could fairly have wanted.
 - **A slip on the welcome's "Drift in" sends the breath off.** Click it, and move the mouse by 1 pixel. The breath goes to the heart's left wall, and the wander takes a place in the cellar. A slip after a press on the window is forgiven.
 - **A slow tap on the distant window does nothing.** A finger that's down for 0.6 seconds neither goes there nor drifts in.
 - **Clearing the site's data loses the wander on the screen too.** The tab stops, says "It has been thrown away in another tab", and offers only to start afresh. The same words show if you throw a wander away, kill the browser, and open that wheel again.
+
+## 2027-01-08, a second review, of 51e1478
+
+The code is as it was above, so I looked where that review didn't, again in Chromium with no GPU and with touch emulated. I tried pulling back by steps, uneven pinches, a pen, small and sideways screens, the focus, other keyboards, and tabs that act at the same moment. I found no lost save, no panic, and no proved rule that fails.
+
+These all held:
+- A double tap on a wander's bin doesn't throw it away, even where "Throw it away" comes up under the finger.
+- Blocked storage, the Back button, and changing wheels while one is being fetched.
+- A five-hour wander, and one with all 141 bores, each open in under 4 seconds. A finished wheel's kept picture is whole. Forty new wheels in a row leave the heap at 24 MB.
+- On 60 wheels, a search by the keys' eight headings, one step at a time, reaches every hollow. That was in the game's code, and not on the page.
+
+The cases are on wheel 7 at 1280 by 800, unless they say otherwise, and "the walk" is as above.
+
+### Bugs, worst first
+
+None is grave. The first is the likeliest to be met, and changes a wander for good.
+
+1. **Pulling back by a scroll, the - key or a pinch moves a resting breath.**
+   - Input: in a fresh wheel, press Z, and wait 2 seconds. Move the mouse to (640, 500), and wait 6, by when the breath is at rest. Leave the mouse still, and press - five times, half a second apart. Or scroll out by 12 notches, about five a second.
+   - Right: the breath is where it was, as it is after Z. The ticket says that looking at the window "leaves the breath where it was".
+   - Seen: it takes 17 more steps as the view goes out, and they're saved. A quicker scroll moved it by 2 to 5 steps, at each of six places for the mouse.
+   - By finger: at 390 by 800, drift in to a fresh wheel and pinch out, with one finger landing at (195, 250) and the other 0.08 seconds later. The breath takes a step, so a wheel that was only looked at takes a place in the cellar. It doesn't if both land at once. After the walk, a lag of 0.05 seconds was enough for a step.
+2. **On a phone that's held sideways, the buttons cover part of the distant window.**
+   - Input: at 667 by 331 with touch, pull back from a finished wheel, and tap (388, 63), which is inside the rind.
+   - Right: the whole round shows, and the breath goes there. The ticket says so of a tap "anywhere inside the rind", and the same tap on the left, at (279, 63), does.
+   - Seen: "Drift in" lies over the upper right of the glass, and hides a chamber. The tap presses it, and the breath stays where it was. The buttons reach the glass at 667 by 375 and 740 by 360 too.
+3. **Touch stops working until a reload, if the wheel changes under a finger.** It takes a touch screen and a keyboard. I found no way to it by fingers alone.
+   - Input: at 390 by 800, take the walk, hold a finger at (195, 700), press N, and lift the finger, which is now over the welcome. Then drift in and tap anywhere. Or go back to wheel 7 by the cellar, and tap its heart.
+   - Right: the breath goes to the tap, as it does if the finger was lifted over the glass.
+   - Seen: no tap on the cheese does anything, in either wheel, though the buttons work. A reload cures it.
+4. **Making room for one wander lets in every one that's waiting, so the cellar holds more than 24.**
+   - Input: with 24 kept, wander in wheel 7 in one window and wheel 8 in another, so that neither is being kept. In the first, throw one wander away.
+   - Right: one of the two is kept. README.md says that the cellar holds 24. It warns of writes within a few milliseconds, but this takes no timing, and happened in all five tries.
+   - Seen: "25 of 24 places taken", and 26 with three windows. The next new wander says "throw one away to make room", and still isn't kept once you have.
+5. **A click between the buttons stops Space from piercing.**
+   - Input: take the walk, click the gap beside "Pull back", at (1067, 38), and press Space.
+   - Right: the needle comes, as the help says.
+   - Seen: nothing happens. P still works.
+
+### For the owner to decide
+
+- **Two tabs that open one wheel at the same moment both stop,** as might happen when a browser restores its tabs. Each says that the other has it, in three tries of three. README.md says that the last to open it has it. Nothing is lost.
+- **A view that shows most of the window may not count as pulled back.** Take the walk, press Z, wait 3 seconds, and scroll in by two notches. The rind shows on both sides, but a click on a place, such as (640, 400), calls the needle. The hint does say so.
+- **A pen counts as a mouse.** At a dead end, touching a pen down far behind the breath calls the needle, where a finger would draw the breath back.
+- **On a Russian keyboard, the key in Z's place does nothing.** I didn't try the other shortcuts there.
