@@ -3,12 +3,11 @@ import test_tabs { BrowserTab, css, wait }
 import vectors { vec2 }
 import ./keeping/save { Save, save_at }
 import ./play/camera { Camera }
-import ./rules/diary { moves_in }
 import ./rules/grid { Point }
 import ./trials/long_walk { marks_of_an_hour }
 import ./visit {
-  canvas, click_at, heading, hold_up, is_breath, open_wheel, reload, stored, take_first_walk,
-  visit_wheel,
+  breath_in, canvas, click_at, heading, hint, hold_up, is_breath, open_wheel, pull_back, reload,
+  stored, take_first_walk, tap_at, visit_wheel,
 }
 import ./wheel/shapes { distance }
 import ./wheel/wheel { Wheel }
@@ -25,27 +24,6 @@ fn after_the_walk() -> BrowserTab {
   hold_up(tab, 5s)
   pull_back(tab)
   tab
-}
-
-fn pull_back(tab: BrowserTab) {
-  tab.press("z")
-  wait(3s)
-}
-
-fn tap_at(tab: BrowserTab, x: F64, y: F64) {
-  tab.finger_down(canvas, x, y)
-  tab.finger_up()
-}
-
-fn hint(tab: BrowserTab) -> Text { tab.texts(css(".hint")).join("") }
-
-// Hiding the tab makes it save at once, and the save's last step says where the breath is.
-fn breath_in(tab: BrowserTab) -> Point {
-  tab.hide()
-  tab.show()
-  save = Save.read(stored(tab, 7) else panic("there's no save")) else panic("it's spoiled")
-  steps = moves_in(save.marks).filter_map(move => if move is :step(to) { some(to) } else { none })
-  Wheel(7).maze.spots[steps.last() else panic("a save has a step")].at
 }
 
 fn expect_close_at(tab: BrowserTab, place: Point, open_count: Int = 2) {

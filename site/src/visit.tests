@@ -1,6 +1,10 @@
 // Helpers for the page's tests. Most use wheel 1, which has 37 chambers, and a crack that runs
 // straight up and down through its heart.
 import test_tabs { BrowserTab, TestColor, css, open_blank_tab, wait }
+import ./keeping/save { Save }
+import ./rules/diary { moves_in }
+import ./rules/grid { Point }
+import ./wheel/wheel { Wheel }
 
 pub const canvas = css("canvas")
 
@@ -45,11 +49,35 @@ pub fn pierce_above(tab: BrowserTab) {
   wait(5s)
 }
 
+pub fn pull_back(tab: BrowserTab) {
+  tab.press("z")
+  wait(3s)
+}
+
+pub fn hint(tab: BrowserTab) -> Text { tab.texts(css(".hint")).join("") }
+
 pub fn heading(tab: BrowserTab) -> Text { tab.texts(css("header.plaque p")).join("") }
 
 pub fn notice(tab: BrowserTab) -> Text { tab.texts(css(".notice")).join("") }
 
 pub fn stored(tab: BrowserTab, wheel: Int) -> Text? { tab.stored(:unsent, "cellar/{wheel}") }
+
+// The spot of each step in wheel 7's save.
+pub fn saved_steps(tab: BrowserTab) -> List<Int> {
+  save = Save.read(stored(tab, 7) else return []) else panic("it's spoiled")
+  moves_in(save.marks).filter_map(move => if move is :step(to) { some(to) } else { none })
+}
+
+// Hiding the tab makes it save at once. It also takes the mouse off the page.
+pub fn steps_in(tab: BrowserTab) -> List<Int> {
+  tab.hide()
+  tab.show()
+  saved_steps(tab)
+}
+
+pub fn breath_in(tab: BrowserTab) -> Point {
+  Wheel(7).maze.spots[steps_in(tab).last() else panic("no step has been saved")].at
+}
 
 pub fn drift_in() -> BrowserTab {
   tab = open_wheel()
@@ -62,6 +90,11 @@ pub fn click_at(tab: BrowserTab, x: F64, y: F64) {
   tab.point_at(canvas, x, y)
   tab.pointer_down()
   tab.pointer_up()
+}
+
+pub fn tap_at(tab: BrowserTab, x: F64, y: F64) {
+  tab.finger_down(canvas, x, y)
+  tab.finger_up()
 }
 
 pub fn is_curd(color: TestColor) -> Bool { color.r > 150 and color.r >= color.g > color.b }
