@@ -1,6 +1,7 @@
 // Changing how near you look never moves a resting breath. These are all on wheel 7.
+import random { Rng }
 import test_tabs { BrowserTab, wait }
-import ./visit { breath_in, canvas, open_wheel, saved_steps, steps_in }
+import ./visit { breath_in, canvas, hold_up, open_wheel, saved_steps, steps_in }
 
 with test_tabs
 
@@ -67,4 +68,44 @@ test "a finger that's held alone for a second draws the breath toward it" {
   tab.finger_down(canvas, 195.0, 250.0)
   wait(1s)
   expect breath_in(tab).y < -20.0
+}
+
+// The fingers land up to 0.15 seconds apart, and the first may slide meanwhile.
+fn pinch(tab: BrowserTab, edit rng: Rng) {
+  x = 100.0 + 500.0 * rng.float()
+  tab.finger_down(canvas, x, 100.0)
+  if rng.chance(0.5) { tab.finger_move(canvas, x, 120.0) }
+  wait(1ms * rng.below(150))
+  tab.finger_down(canvas, x, 250.0, finger: 2)
+  tab.finger_move(canvas, x, 180.0 + 150.0 * rng.float(), finger: 2)
+  for finger in if rng.chance(0.5) { [1, 2] } else { [2, 1] } {
+    tab.finger_up(finger: finger)
+    wait(1ms * rng.below(400))
+  }
+}
+
+test "no mix of keys, scrolls, pinches and nudges of the mouse moves a resting breath" {
+  set_time_limit(10m)
+  tab = close_tab(700, 400)
+  tab.point_at(canvas, 350.0, 250.0)
+
+  // After a key has steered, the game has no aim from the mouse to tell it where that lies.
+  if each(false, true) { hold_up(tab, 1s) }
+  wait(6s)
+  before = saved_steps(tab)
+  var rng = random.new(before.size)
+  for _ in 0..20 {
+    match rng.below(4) {
+      0 => pinch(tab, edit rng)
+      1 => tab.press("-")
+      2 => tab.press("+")
+      else => tab.scroll_by(canvas, 0.0, 600.0 * rng.float() - 400.0)
+    }
+
+    wait(1ms * rng.below(500))
+    tab.point_at(canvas, 348.0 + 4.0 * rng.float(), 248.0 + 4.0 * rng.float())
+    wait(250ms)
+  }
+
+  expect not before.is_empty() and steps_in(tab) == before
 }

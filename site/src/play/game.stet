@@ -149,6 +149,11 @@ pub fn Game.handle(edit self, request: Request) {
     @destination is none and @journey is none
   }
 
+  // A pixel lies over another place once the view has changed, so it can't be what steers. Only a
+  // finger that's held as the view comes back in may do that.
+  claim if request is :zoom(_) | :switch_view { @aim is not :pixel(_) }
+  claim if request is :zoom(_) and (old self).target() is not none { @aim is not :finger(_) }
+
   was_pulled_back = @camera.is_pulled_back()
   if was_pulled_back and request is :click(pixel) { @still_mouse = pixel }
   match request {

@@ -338,6 +338,31 @@ test "whatever is asked and then left alone, the breath comes to rest" {
   expect game.needles.size > 2
 }
 
+test "whatever brought the breath to rest, no run of zooms moves it" {
+  set_time_limit(5m)
+  number = each(5, 7)
+  var game = close_game(number), rng = random.new(number)
+  for round in 0..24 {
+    pixel = vec2(1280.0 * rng.float(), 800.0 * rng.float())
+    game.handle(:aim(if round % 3 == 0 { :pixel(pixel) } else { :finger(pixel) }))
+    if round % 3 == 1 { game.handle(:let_go) }
+    game.wait(20, frame_rate: 4)
+    rest = game.breath.at
+    for _ in 0..=rng.below(8) {
+      game.handle(:zoom(0.4 + rng.float()))
+      game.advance(0.25 * rng.float(), _ => {})
+      if rng.chance(0.5) { game.wait(1, frame_rate: 4) }
+      expect game.breath.at == rest
+    }
+
+    game.handle(:zoom(100.0))
+    game.wait(3, frame_rate: 4)
+    expect game.breath.at == rest
+  }
+
+  expect game.cheese.wander.visited.size > 100
+}
+
 // The ticket's first walk.
 pub fn after_first_walk(number: WheelNumber) -> Game {
   var game = close_game(number)
