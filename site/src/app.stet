@@ -27,6 +27,8 @@ view Page() {
     class="dark"
     on.keydown={if not toolbar.take_shortcut(event) { controls.key_down(event) }}
     on.keyup={controls.key_up(event)}
+    on.pointerover={controls.follow_mouse(event)}
+    on.pointermove={controls.follow_mouse(event)}
   >
     <Stage key={session.opening}/>
     if session.latest.hint == :welcome and not keeper.standing.has_stopped {

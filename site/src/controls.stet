@@ -1,6 +1,7 @@
 // Turns the mouse, fingers and held keys into requests to the game.
 import vectors { vec2 }
 import extra/gestures
+import ./play/game { Aim }
 import ./rules/grid { Point }
 import ./session
 
@@ -16,47 +17,75 @@ table heading_of(code: Str) -> Point? {
 // A finger that's down for longer than this is being held to drift.
 const longest_tap_ms = 500.0
 
+// A second finger that lands within this long of the first makes it a pinch from the start.
+const time_to_join = 150ms
+
+// What the fingers that are down are doing. One that's `waiting` may yet be joined.
+type Touch = waiting(Point) | steering | pinching
+
 var fingers = gestures.Pointers.new()
 var touched_at = 0.0
-var is_pinching = false
+var touch = Touch.steering
+var mouse: Point? = none
 var held_keys = Map<Text, Point>()
 
-fn aim_at(event: PointerEvent) {
-  if not @held_keys.is_empty() { return }
-  pixel = vec2(event.x, event.y)
-  session.ask(:aim(if event.touch { :finger(pixel) } else { :pixel(pixel) }))
+fn pixel_of(event: PointerEvent) -> Point { vec2(event.client_x, event.client_y) }
+
+fn steer(aim: Aim) {
+  if @held_keys.is_empty() { session.ask(:aim(aim)) }
+}
+
+action wait_to_be_joined() {
+  restart if running
+
+  await sleep(time_to_join)
+  stop_waiting()
+}
+
+fn stop_waiting() {
+  :waiting(pixel) = @touch else return
+  @touch = :steering
+  steer(:finger(pixel))
 }
 
 pub fn press(event: PointerEvent) {
   if event.touch {
     @fingers.press(event)
     @touched_at = event.time_stamp
-    @is_pinching = @fingers.count() > 1
-    if @is_pinching { session.ask(:aim(:nowhere)) } else { aim_at(event) }
+    if @fingers.count() > 1 {
+      @touch = :pinching
+      session.ask(:aim(:nowhere))
+    } else {
+      @touch = :waiting(pixel_of(event))
+      wait_to_be_joined()
+    }
   } else if event.button == 0 {
-    session.ask(:click(vec2(event.x, event.y)))
+    session.ask(:click(pixel_of(event)))
   }
 }
 
 pub fn move(event: PointerEvent) {
+  if not event.touch { return steer(:pixel(pixel_of(event))) }
   motion = @fingers.move(event)
-  if event.touch and @is_pinching {
-    session.ask(:zoom(motion?.scale else 1.0))
-  } else {
-    aim_at(event)
+  match @touch {
+    :waiting(_) => @touch = :waiting(pixel_of(event))
+    :steering => steer(:finger(pixel_of(event)))
+    :pinching => zoom(motion?.scale else 1.0)
   }
 }
 
 pub fn lift(event: PointerEvent) {
   if not event.touch { return }
+  stop_waiting()
   session.ask(:let_go)
   if @fingers.lift(event) and event.time_stamp - @touched_at <= longest_tap_ms {
-    session.ask(:tap(vec2(event.x, event.y)))
+    session.ask(:tap(pixel_of(event)))
   }
 }
 
 pub fn cancel(event: PointerEvent) {
   @fingers.cancel(event)
+  wait_to_be_joined.stop()
   session.ask(:aim(:nowhere))
 }
 
@@ -65,9 +94,19 @@ pub fn leave(event: PointerEvent) {
   if not event.touch and @held_keys.is_empty() { session.ask(:aim(:nowhere)) }
 }
 
+// The game isn't told where the mouse goes while that's over a button, or a key is held.
+pub fn follow_mouse(event: PointerEvent) {
+  if not event.touch { @mouse = pixel_of(event) }
+}
+
+pub fn zoom(factor: F64) {
+  if @mouse is some(pixel) { session.ask(:rest_mouse(pixel)) }
+  session.ask(:zoom(factor))
+}
+
 pub fn scroll(event: PointerEvent) {
   event.prevent_default()
-  session.ask(:zoom(gestures.wheel(event, always_zooms: true).scale))
+  zoom(gestures.wheel(event, always_zooms: true).scale)
 }
 
 pub fn key_down(event: KeyEvent) {

@@ -4,6 +4,7 @@ import icons { Icon }
 import widgets/dialog
 import widgets/shortcuts { Command }
 import ./cellar
+import ./controls
 import ./session
 
 type Choice = pierce | switch_view | closer | further | save_picture | cellar | new_wheel | help
@@ -40,8 +41,8 @@ fn choose(choice: Choice) {
   match choice {
     :pierce => session.ask(:pierce)
     :switch_view => session.ask(:switch_view)
-    :closer => session.ask(:zoom(zoom_step))
-    :further => session.ask(:zoom(1.0 / zoom_step))
+    :closer => controls.zoom(zoom_step)
+    :further => controls.zoom(1.0 / zoom_step)
     :save_picture => session.ask_for_picture()
     :cellar => cellar.open()
     :new_wheel => session.go_to(session.new_wheel())

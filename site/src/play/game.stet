@@ -38,6 +38,8 @@ pub type Request =
   // The heading of the keys that are still down, when one repeats or is let go.
   | keep_heading(Point)
   | let_go
+  // The mouse is lying here, and isn't pointing at anything.
+  | rest_mouse(Point)
   | click(Point)
   | tap(Point)
   | pierce
@@ -160,6 +162,10 @@ pub fn Game.handle(edit self, request: Request) {
     :aim(aim) => @steer(aim)
     :keep_heading(heading) => if @aim != :nowhere { @steer(:heading(heading)) }
     :let_go => @aim = if @target() is some(place) { :place(place) } else { :nowhere }
+    :rest_mouse(pixel) => {
+      @drop_mouse_aim()
+      @still_mouse = pixel
+    }
     :click(_) | :tap(_) | :pierce if @journey is not none => {}
     :click(pixel) | :tap(pixel) if was_pulled_back => @press_window(@frame().to_wheel(pixel))
     // This is most likely the second half of a double click.
@@ -167,8 +173,17 @@ pub fn Game.handle(edit self, request: Request) {
     :click(_) if @dead_end_at_hand() is not none => @pierce_here()
     :click(pixel) | :tap(pixel) => @pierce_toward(@frame().to_wheel(pixel))
     :pierce => @pierce_here()
-    :switch_view => @camera.wanted_distance = if @camera.is_pulled_back() { 0.0 } else { 1.0 }
-    :zoom(factor) => @camera.zoom(factor)
+    :switch_view => {
+      @drop_mouse_aim()
+      @camera.wanted_distance = if was_pulled_back { 0.0 } else { 1.0 }
+    }
+    :zoom(factor) => {
+      @drop_mouse_aim()
+
+      // A held finger goes on meaning the place that it was over, until it moves.
+      if @aim is :finger(_) and @target() is some(place) { @aim = :place(place) }
+      @camera.zoom(factor)
+    }
   }
 
   // Pulling back, or drifting in by another means, is a change of mind.
@@ -198,8 +213,12 @@ fn Game.steer(edit self, aim: Aim) {
 
 // An aim that nobody is holding would draw the breath away as the view came back in.
 fn Game.drop_idle_aim(edit self) {
-  if @aim is :pixel(pixel) { @still_mouse = pixel }
-  if @aim is :pixel(_) | :place(_) { @aim = :nowhere }
+  @drop_mouse_aim()
+  if @aim is :place(_) { @aim = :nowhere }
+}
+
+fn Game.drop_mouse_aim(edit self) {
+  if @aim is :pixel(pixel) { (@aim, @still_mouse) = (:nowhere, pixel) }
 }
 
 pub fn Game.dead_end_at_hand(self) -> Size? { dead_end_near(@cheese.wander, @cheese.wander.at) }
