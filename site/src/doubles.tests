@@ -1,14 +1,18 @@
 // A double click or tap that closes a dialog or changes the view is one press. These are all on
-// wheel 7, with the breath at a dead end.
+// wheel 7.
+import random { Rng }
 import test_tabs { BrowserTab, css, wait }
 import vectors { vec2 }
+import ./keeping/save { Save, save_at }
 import ./rules/grid { Point }
-import ./visit { heading, hold_up, open_wheel, pull_back, steps_in, take_first_walk }
+import ./visit { canvas, heading, hint, hold_up, open_wheel, pull_back, steps_in, take_first_walk }
+import ./wheel/shapes { polar }
 
 with test_tabs
 
 const picture = css(".cellar .arch")
 
+// It leaves the breath at a dead end, where any click on the close view would call the needle.
 fn after_the_walk(width: Int = 1280, height: Int = 800) -> BrowserTab {
   tab = open_wheel(7)
   tab.resize(width, height)
@@ -72,4 +76,100 @@ test "on a phone, pulled back, a double tap on the wander's picture only closes 
   wait(3s)
   expect tab.count(css("dialog")) == 0 and tab.is_visible("Drift in")
   expect steps_in(tab).size == before.size
+}
+
+// The second press comes within half a second, and the hand may have slipped.
+fn press_twice(tab: BrowserTab, pixel: Point, by_finger: Bool, edit rng: Rng) {
+  press_at(tab, pixel, by_finger)
+  wait(1ms * rng.below(480))
+  press_at(tab, pixel + polar(12.0 * rng.float(), 6.3 * rng.float()), by_finger)
+  wait(2500ms)
+}
+
+const close = css("dialog button", text: "Close")
+const cave: Point = vec2(14.0, 250.0)
+
+test "wherever a double press closes a dialog or changes the view, it does that and no more" {
+  set_time_limit(10m)
+  tab = after_the_walk(700, 500)
+  before = steps_in(tab)
+  (by_finger, seed) = each((false, 1), (true, 2))
+  var rng = random.new(seed)
+  for view_button in ["Pull back", "Drift in"] {
+    for key in ["c", "?"] {
+      for way in 0..(if key == "c" { 4 } else { 2 }) {
+        open_by(tab, key)
+        if way == 3 { tab.click("Throw away wheel 7") }
+        wait(1s)
+        pixel = match way {
+          0 => middle_of(tab, close)
+          1 => vec2(350.0, 493.0)
+          2 => middle_of(tab, picture)
+          else => middle_of(tab, "Keep it")
+        }
+
+        press_twice(tab, pixel, by_finger, edit rng)
+        expect tab.count(css("dialog")) == if way == 3 { 1 } else { 0 }
+        if way == 3 { tab.press("escape") }
+        expect tab.is_visible(view_button) and heading(tab) == "Wheel 7 · 2 of 37 chambers open"
+      }
+    }
+
+    press_twice(tab, middle_of(tab, view_button), by_finger, edit rng)
+    expect not tab.is_visible(view_button)
+  }
+
+  // The cave may be pressed while the view is still on its way out.
+  for quarters in 1..8 {
+    tab.press("z")
+    wait(250ms * quarters)
+    press_twice(tab, cave, by_finger, edit rng)
+    expect tab.is_visible("Pull back") and heading(tab) == "Wheel 7 · 2 of 37 chambers open"
+  }
+
+  expect steps_in(tab) == before
+}
+
+test "nor does one that leaves the welcome, or opens another wheel, press what comes next" {
+  set_time_limit(5m)
+  tab = open_wheel(7)
+  tab.store(:unsent, "cellar/1", Save { ..save_at(5), marks: [209] }.text())
+  (by_finger, seed) = each((false, 1), (true, 2))
+  var rng = random.new(seed)
+  press_twice(tab, middle_of(tab, "Drift in"), by_finger, edit rng)
+  expect tab.is_visible("Pull back") and steps_in(tab) == []
+
+  open_by(tab, "c")
+  press_twice(tab, middle_of(tab, picture), by_finger, edit rng)
+  expect tab.address() == "/?wheel=1" and tab.is_visible("Drift in")
+
+  press_twice(tab, middle_of(tab, "New wheel"), by_finger, edit rng)
+  expect tab.is_visible(css(".welcome"))
+}
+
+test "a second press still counts if it's somewhere else, or over half a second later" {
+  set_time_limit(5m)
+  tab = after_the_walk(700, 500)
+  open_by(tab, "?")
+  (by_finger, is_late) = each((false, true), (false, false), (true, false))
+  pixel = middle_of(tab, close)
+  press_at(tab, pixel, by_finger)
+  wait(if is_late { 550ms } else { 200ms })
+  press_at(tab, if is_late { pixel } else { vec2(350.0, 150.0) }, by_finger)
+  wait(3s)
+  expect heading(tab) == "Wheel 7 · 3 of 37 chambers open"
+}
+
+test "both of two quick presses on the close view count" {
+  set_time_limit(5m)
+  tab = open_wheel(7)
+  tab.press("z")
+  wait(2s)
+
+  // The second press is a finger that stays down, which draws the breath further than a tap would.
+  press_at(tab, vec2(640.0, 300.0), by_finger: true)
+  wait(200ms)
+  tab.finger_down(canvas, 640.0, 280.0)
+  wait(5s)
+  expect hint(tab) == "A dead end. Click or tap to call the needle."
 }
