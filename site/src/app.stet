@@ -8,6 +8,7 @@ import ./controls
 import ./keeper
 import ./keeping/hold { Hold }
 import ./keeping/store
+import ./presses
 import ./session
 import ./stage { Stage }
 import ./toolbar { Help, Toolbar }
@@ -27,8 +28,8 @@ view Page() {
     class="dark"
     on.keydown={if not toolbar.take_shortcut(event) { controls.key_down(event) }}
     on.keyup={controls.key_up(event)}
-    on.pointerover={controls.follow_mouse(event)}
-    on.pointermove={controls.follow_mouse(event)}
+    on.pointerdown={presses.note_press(event)}
+    on.pointerup={presses.note_lift(event)}
   >
     <Stage key={session.opening}/>
     if session.latest.hint == :welcome and not keeper.standing.has_stopped {

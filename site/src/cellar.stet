@@ -7,6 +7,7 @@ import widgets/toasts
 import ./keeper
 import ./keeping/shelf { Niche, latest_first, most_wanders }
 import ./keeping/store
+import ./presses
 import ./session
 import ./wheel/wheel { WheelNumber }
 
@@ -87,7 +88,7 @@ pub view Cellar() {
     @stored = store.niches()
   }
 
-  <dialog.Dialog class="cellar" aria-label="The cellar" tabindex="-1" on.close={close()}>
+  <dialog.Dialog class="cellar" aria-label="The cellar" tabindex="-1" on.close={close()} on.pointerdown={presses.note_press(event)}>
     <header>
       <h2>"The cellar"</h2>
       <p>"{@niches.size} of {most_wanders} places taken"</p>

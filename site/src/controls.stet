@@ -1,7 +1,9 @@
 // Turns the mouse, fingers and held keys into requests to the game.
+import browser
 import vectors { vec2 }
 import extra/gestures
 import ./play/game { Aim }
+import ./presses { is_echo, pixel_of }
 import ./rules/grid { Point }
 import ./session
 
@@ -21,15 +23,13 @@ const longest_tap_ms = 500.0
 const time_to_join = 150ms
 
 // What the fingers that are down are doing. One that's `waiting` may yet be joined.
-type Touch = waiting(Point) | steering | pinching
+type Touch = idle | waiting(Point) | steering | pinching
 
 var fingers = gestures.Pointers.new()
 var touched_at = 0.0
-var touch = Touch.steering
+var touch = Touch.idle
 var mouse: Point? = none
 var held_keys = Map<Text, Point>()
-
-fn pixel_of(event: PointerEvent) -> Point { vec2(event.client_x, event.client_y) }
 
 fn steer(aim: Aim) {
   if @held_keys.is_empty() { session.ask(:aim(aim)) }
@@ -50,42 +50,64 @@ fn stop_waiting() {
 
 pub fn press(event: PointerEvent) {
   if event.touch {
-    @fingers.press(event)
-    @touched_at = event.time_stamp
-    if @fingers.count() > 1 {
-      @touch = :pinching
-      session.ask(:aim(:nowhere))
-    } else {
-      @touch = :waiting(pixel_of(event))
-      wait_to_be_joined()
-    }
+    touch_down(event)
+  } else if is_echo(event) {
+    session.ask(:rest_mouse(pixel_of(event)))
   } else if event.button == 0 {
-    session.ask(:click(pixel_of(event)))
+    press_cheese(event)
   }
 }
 
+fn touch_down(event: PointerEvent) {
+  @fingers.press(event)
+  @touched_at = event.time_stamp
+  if @fingers.count() > 1 {
+    @touch = :pinching
+    session.ask(:aim(:nowhere))
+  } else if is_echo(event) {
+    @touch = :idle
+  } else {
+    @touch = :waiting(pixel_of(event))
+    wait_to_be_joined()
+  }
+}
+
+// Any press on the distant window leads in to the close view.
+fn press_cheese(event: PointerEvent) {
+  if session.latest.is_pulled_back { presses.note_change_of_view(event) }
+  session.ask(if event.touch { :tap(pixel_of(event)) } else { :click(pixel_of(event)) })
+}
+
 pub fn move(event: PointerEvent) {
-  if not event.touch { return steer(:pixel(pixel_of(event))) }
-  motion = @fingers.move(event)
-  match @touch {
-    :waiting(_) => @touch = :waiting(pixel_of(event))
-    :steering => steer(:finger(pixel_of(event)))
-    :pinching => zoom(motion?.scale else 1.0)
+  pixel = pixel_of(event)
+  if event.touch {
+    motion = @fingers.move(event)
+    match @touch {
+      :idle => {}
+      :waiting(_) => @touch = :waiting(pixel)
+      :steering => steer(:finger(pixel))
+      :pinching => zoom(motion?.scale else 1.0)
+    }
+  } else if is_echo(event) {
+    session.ask(:rest_mouse(pixel))
+  } else {
+    steer(:pixel(pixel))
   }
 }
 
 pub fn lift(event: PointerEvent) {
   if not event.touch { return }
+  is_tap = @fingers.lift(event) and event.time_stamp - @touched_at <= longest_tap_ms
   stop_waiting()
+  if @touch != :steering { return }
+  @touch = :idle
   session.ask(:let_go)
-  if @fingers.lift(event) and event.time_stamp - @touched_at <= longest_tap_ms {
-    session.ask(:tap(pixel_of(event)))
-  }
+  if is_tap { press_cheese(event) }
 }
 
 pub fn cancel(event: PointerEvent) {
   @fingers.cancel(event)
-  wait_to_be_joined.stop()
+  if @touch != :pinching { @touch = :idle }
   session.ask(:aim(:nowhere))
 }
 
@@ -95,8 +117,14 @@ pub fn leave(event: PointerEvent) {
 }
 
 // The game isn't told where the mouse goes while that's over a button, or a key is held.
-pub fn follow_mouse(event: PointerEvent) {
-  if not event.touch { @mouse = pixel_of(event) }
+task follow_mouse {
+  window.on_pointerover(event => note_mouse(event))
+  window.on_pointermove(event => note_mouse(event))
+  await until false
+}
+
+fn note_mouse(event: browser.PointerEvent) {
+  if event.pointer_type != "touch" { @mouse = vec2(event.client_x, event.client_y) }
 }
 
 pub fn zoom(factor: F64) {

@@ -87,7 +87,7 @@ fn press_twice(tab: BrowserTab, pixel: Point, by_finger: Bool, edit rng: Rng) {
 }
 
 const close = css("dialog button", text: "Close")
-const cave: Point = vec2(14.0, 250.0)
+const cave: Point = vec2(14.0, 14.0)
 
 test "wherever a double press closes a dialog or changes the view, it does that and no more" {
   set_time_limit(10m)
@@ -103,7 +103,7 @@ test "wherever a double press closes a dialog or changes the view, it does that 
         wait(1s)
         pixel = match way {
           0 => middle_of(tab, close)
-          1 => vec2(350.0, 493.0)
+          1 => vec2(350.0, 486.0)
           2 => middle_of(tab, picture)
           else => middle_of(tab, "Keep it")
         }
@@ -119,8 +119,8 @@ test "wherever a double press closes a dialog or changes the view, it does that 
     expect not tab.is_visible(view_button)
   }
 
-  // The cave may be pressed while the view is still on its way out.
-  for quarters in 1..8 {
+  // The cave shows after a second, while the view is still on its way out.
+  for quarters in 4..8 {
     tab.press("z")
     wait(250ms * quarters)
     press_twice(tab, cave, by_finger, edit rng)

@@ -5,6 +5,7 @@ import widgets/dialog
 import widgets/shortcuts { Command }
 import ./cellar
 import ./controls
+import ./presses
 import ./session
 
 type Choice = pierce | switch_view | closer | further | save_picture | cellar | new_wheel | help
@@ -56,7 +57,10 @@ pub view Toolbar() {
       class="primary"
       data-tip="Or scroll, or pinch"
       data-tip-keys="Z"
-      on.click={choose(:switch_view)}
+      on.click={
+        presses.note_change_of_view(event)
+        choose(:switch_view)
+      }
     >
       if session.latest.is_pulled_back {
         <Icon name={icons.wind}/>
