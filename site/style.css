@@ -215,7 +215,7 @@ dialog.cellar {
   .welcome p { margin: 0.5rem 0 0.8rem; font-size: 0.85rem }
 }
 
-@media (max-width: 640px) {
+@media (max-width: 640px) and (aspect-ratio < 4/3) {
   .toolbar { inset: auto 0 var(--edge); width: fit-content; margin: auto }
   .hint { bottom: 5.25rem; font-size: 0.95rem }
 }
@@ -227,5 +227,66 @@ dialog.cellar {
     box-sizing: border-box;
     max-width: min(50vw - 37vh - var(--edge), 15rem);
     padding-inline: min(1.1rem, 1.4vw);
+  }
+}
+
+/* On a smaller screen, the corners aren't enough to keep all of this off the distant window. Unless
+   the screen is tall, the glass is 75dvh across, with 7.8dvh above it and 17.2dvh below. */
+@media (width < 1000px) and (height < 960px) and (aspect-ratio > 5/8) {
+  /* A wide one has a column at each side. */
+  @media (aspect-ratio >= 4/3) {
+    header.plaque, .notice, .hint.aside, .notice ~ .hint {
+      box-sizing: border-box;
+      max-width: min(50vw - 37.5dvh - 1rem, 15rem);
+      padding-inline: min(0.9rem, 1.4vw);
+    }
+
+    header.plaque { top: 0.5rem; left: 0.5rem }
+    .hint.aside, .notice ~ .hint { inset: auto auto 15dvh 0.5rem; font-size: 0.95rem }
+    .notice { inset: auto 0.5rem 0.5rem auto; font-size: 0.8rem }
+
+    .toolbar {
+      top: 0.5rem;
+      right: 0.5rem;
+      display: grid;
+      grid-template-columns: 1fr 1fr;
+
+      button { width: 100% }
+      .primary { grid-column: 1 / -1 }
+
+      /* From this width up, the cellar's button has its word. */
+      @media (width > 48rem) {
+        grid-template-columns: 1fr 1fr 1fr;
+
+        button:has(.wide-only) { grid-column: 1 / -1 }
+      }
+    }
+  }
+
+  /* A squarer one has a strip along the top, and another along the bottom. */
+  @media (aspect-ratio < 4/3) {
+    main { --rim: max(0.25rem, 2dvh - 0.4rem) }
+
+    header.plaque {
+      inset: var(--rim) var(--rim) auto;
+      display: flex;
+      flex-wrap: wrap;
+      align-items: baseline;
+      column-gap: 0.75rem;
+      width: fit-content;
+      padding-block: 0.2rem;
+
+      h1, p { line-height: 1.2 }
+    }
+
+    .toolbar { inset: auto 0 var(--rim); width: fit-content; margin: auto }
+    .hint { bottom: calc(var(--rim) + 3.7rem); font-size: 0.95rem }
+    .hint.aside { padding-block: 0.2rem; font-size: 0.9rem; line-height: 1.3 }
+  }
+
+  /* If that's too low for the hint to go above the buttons, it goes beside them. */
+  @media (1/1 <= aspect-ratio < 4/3) {
+    .toolbar { inset: auto var(--rim) var(--rim) auto }
+    .hint.aside { inset: auto auto var(--rim) var(--rim); max-width: 42vw }
   }
 }

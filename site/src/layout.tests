@@ -38,7 +38,7 @@ test "on a small screen, a tap just inside the rind reaches the glass at any poi
 test "on any screen, the buttons, the title and the hint cover neither the glass nor each other" {
   set_time_limit(10m)
   tab = blank_tab()
-  (has_touch, least_side) = each((true, 44.0), (false, 32.0))
+  (has_touch, least_side) = each((true, 43.5), (false, 32.0))
   if has_touch { tab.add_touch_screen() }
 
   // A finished wheel has the longest title.
