@@ -16,7 +16,7 @@ with device(is_timed=True) as (site, profile):
             tab.hold("p", "KeyP", 4.5)
             assert f"{open_count} of 37" in tab.words()
             time.sleep(1.8)
-            tab.browser.kill()
+            tab.pipe.browser.kill()
 
     with open_tab(site, profile) as tab:
         tab.visit("?wheel=7")

@@ -7,26 +7,26 @@ import ./visit {
 
 with test_tabs
 
-const no_place = "This wander isn't being kept. The cellar is full, so throw one away to make room."
+pub const no_place = "This wander isn't being kept. The cellar is full, so throw one away to make room."
 
 const spoiled =
   "This wander isn't being kept. The wheel has a spoiled save, so throw that away in the cellar."
 
-fn open_cellar(tab: BrowserTab) {
+pub fn open_cellar(tab: BrowserTab) {
   tab.press("c")
   wait(500ms)
 }
 
 fn listed(tab: BrowserTab) -> List<Text> { tab.texts(css(".cellar li")) }
 
-fn throw_away(tab: BrowserTab, wheel: Int, answer: Str = "Throw it away") {
+pub fn throw_away(tab: BrowserTab, wheel: Int, answer: Str = "Throw it away") {
   tab.click("Throw away wheel {wheel}")
   tab.click(answer)
   wait(500ms)
 }
 
 // Wheels 101 to 124, of which the last is the latest, and every fifth is finished.
-fn fill_cellar(tab: BrowserTab) {
+pub fn fill_cellar(tab: BrowserTab) {
   for wheel in 101..=124 {
     save = Save { ..save_at(wheel), marks: [209], open_count: if wheel % 5 == 0 { 37 } else { 2 } }
     tab.store(:unsent, "cellar/{wheel}", save.text())

@@ -1,5 +1,6 @@
 // Several tabs at once, with one cellar between them.
 import test_tabs { BrowserTab, css, wait }
+import ./cellar { fill_cellar, no_place, open_cellar, throw_away }
 import ./keeping/save { Save, save_at }
 import ./visit {
   canvas, heading, hold_up, notice, open_wheel, pierce_above, reload, stored, take_first_walk,
@@ -106,4 +107,22 @@ test "a save that arrives just after the wheel was opened is taken up" {
   tab.store(:unsent, "cellar/7", late)
   wait(1s)
   expect heading(tab) == "Wheel 7 · 2 of 37 chambers open" and why_stopped(tab) == ""
+}
+
+fn places_taken(tab: BrowserTab) -> Text { tab.texts(css(".cellar header p")).join("") }
+
+test "a freed place goes to the wander in the window that freed it, and the next to the other" {
+  set_time_limit(10m)
+  (first, second) = (open_small(7), open_small(8))
+  fill_cellar(first)
+  for tab in [first, second] { set_off(tab) }
+  open_cellar(first)
+  throw_away(first, 101)
+  wait(10s)
+  expect places_taken(first) == "24 of 24 places taken" and stored(first, 7) is not none
+  expect notice(first) == "" and notice(second) == no_place
+  throw_away(first, 102)
+  wait(1s)
+  expect places_taken(first) == "24 of 24 places taken" and stored(first, 8) is not none
+  expect notice(second) == ""
 }

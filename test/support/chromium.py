@@ -31,12 +31,11 @@ class QuietFiles(http.server.SimpleHTTPRequestHandler):
         pass
 
 
-class Tab:
-    def __init__(self, browser, site):
-        self.site = site
-        self.browser, self.unread, self.last_id, self.session = browser, b"", 0, {}
-        target = self.call("Target.createTarget", url="about:blank")
-        self.session = self.call("Target.attachToTarget", flatten=True, **target)
+class Pipe:
+    """The line to a browser, which all its tabs share."""
+
+    def __init__(self, browser):
+        self.browser, self.unread, self.last_id = browser, b"", 0
 
     def next_message(self, is_wanted):
         while True:
@@ -48,14 +47,34 @@ class Tab:
             if is_wanted(message := json.loads(text)):
                 return message
 
-    def send(self, method, **params):
+    def send(self, request):
         self.last_id += 1
-        request = {"id": self.last_id, "method": method, "params": params, **self.session}
-        self.browser.stdin.write(json.dumps(request).encode() + b"\0")
+        self.browser.stdin.write(json.dumps({"id": self.last_id, **request}).encode() + b"\0")
+
+
+class Tab:
+    """Each has a window of its own."""
+
+    def __init__(self, pipe, site, first_script=""):
+        self.pipe, self.site, self.session = pipe, site, {}
+        target = self.call("Target.createTarget", url="about:blank", newWindow=True)
+        self.session = self.call("Target.attachToTarget", flatten=True, **target)
+        self.call("Page.enable")
+        self.call("Page.addScriptToEvaluateOnNewDocument", source=FRAMES + first_script)
+        self.call(
+            "Emulation.setDeviceMetricsOverride",
+            width=640, height=400, deviceScaleFactor=1, mobile=False,
+        )
+
+    def another(self):
+        return Tab(self.pipe, self.site)
+
+    def send(self, method, **params):
+        self.pipe.send({"method": method, "params": params, **self.session})
 
     def call(self, method, **params):
         self.send(method, **params)
-        reply = self.next_message(lambda message: message.get("id") == self.last_id)
+        reply = self.pipe.next_message(lambda message: message.get("id") == self.pipe.last_id)
         assert "result" in reply, reply
         return reply["result"]
 
@@ -72,9 +91,9 @@ class Tab:
 
     def visit(self, query):
         self.send("Page.navigate", url=self.site + query)
-        self.next_message(lambda message: message.get("method") == "Page.frameNavigated"
-                          and message["params"]["frame"]["url"].startswith(self.site))
-        self.next_message(lambda message: message.get("method") == "Page.loadEventFired")
+        self.pipe.next_message(lambda message: message.get("method") == "Page.frameNavigated"
+                               and message["params"]["frame"]["url"].startswith(self.site))
+        self.pipe.next_message(lambda message: message.get("method") == "Page.loadEventFired")
         self.wait(1)
 
     def wait(self, seconds):
@@ -132,14 +151,7 @@ def open_tab(site, profile, first_script=""):
     time_limit = threading.Timer(600, browser.kill)
     time_limit.start()
     try:
-        tab = Tab(browser, site)
-        tab.call("Page.enable")
-        tab.call("Page.addScriptToEvaluateOnNewDocument", source=FRAMES + first_script)
-        tab.call(
-            "Emulation.setDeviceMetricsOverride",
-            width=640, height=400, deviceScaleFactor=1, mobile=False,
-        )
-        yield tab
+        yield Tab(Pipe(browser), site, first_script)
     finally:
         time_limit.cancel()
         browser.terminate()
