@@ -63,3 +63,32 @@ with open_wheel() as first:
     throw_away(first, 102)
     assert {7, 8} <= expect_settled([first, second], 24)
     assert "24 of 24 places taken" in first.words() and NOT_KEPT not in second.words()
+
+    # Several are waiting, and none of them in the window that makes room.
+    others = {wheel: first.another() for wheel in [11, 12, 13]}
+    tabs = [first, *others.values()]
+    for wheel, tab in others.items():
+        drift_in(tab, wheel)
+        tab.hold("ArrowUp", "ArrowUp", 1)
+
+    for thrown, waiting_count in [([103], 2), ([104, 105], 0)]:
+        staying = kept(first) - set(thrown)
+        for wheel in thrown:
+            throw_away(first, wheel)
+        wheels = expect_settled(tabs, 24)
+        assert staying <= wheels and len(others.keys() - wheels) == waiting_count
+        for wheel, tab in others.items():
+            assert (NOT_KEPT in tab.words()) == (wheel not in wheels), f"wheel {wheel} says otherwise"
+
+    # Three fresh wanders take their first steps at the same moment, with places for two.
+    for wheel, tab in others.items():
+        drift_in(tab, 10 + wheel)
+    for wheel in [106, 107]:
+        throw_away(first, wheel)
+    staying = expect_settled(tabs, 22)
+    for tab in others.values():
+        tab.call("Input.dispatchKeyEvent", type="keyDown", key="ArrowUp", code="ArrowUp")
+    for tab in others.values():
+        tab.send("Runtime.evaluate", expression="passFrames(4, 250)")
+    assert staying <= expect_settled(tabs, 24)
+    assert sum(NOT_KEPT in tab.words() for tab in others.values()) == 1

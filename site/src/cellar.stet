@@ -88,7 +88,13 @@ pub view Cellar() {
     @stored = store.niches()
   }
 
-  <dialog.Dialog class="cellar" aria-label="The cellar" tabindex="-1" on.close={close()} on.pointerdown={presses.note_press(event)}>
+  <dialog.Dialog
+    class="cellar"
+    aria-label="The cellar"
+    tabindex="-1"
+    on.close={close()}
+    on.pointerdown={presses.note_press(event)}
+  >
     <header>
       <h2>"The cellar"</h2>
       <p>"{@niches.size} of {most_wanders} places taken"</p>

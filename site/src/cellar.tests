@@ -7,7 +7,8 @@ import ./visit {
 
 with test_tabs
 
-pub const no_place = "This wander isn't being kept. The cellar is full, so throw one away to make room."
+pub const no_place =
+  "This wander isn't being kept. The cellar is full, so throw one away to make room."
 
 const spoiled =
   "This wander isn't being kept. The wheel has a spoiled save, so throw that away in the cellar."
@@ -100,6 +101,27 @@ test "a full cellar drops nothing, and keeps the whole of this wander once there
   saved = stored(tab, 7)
   wait(4s)
   expect stored(tab, 7) != saved and notice(tab) == ""
+}
+
+test "a cellar that's already over 24 loses nothing, and its wanders go on being saved" {
+  set_time_limit(5m)
+  tab = open_wheel(7)
+  take_first_walk(tab)
+  fill_cellar(tab)
+  (others, saved) = (List.filled_by(24, i => stored(tab, 101 + i)), stored(tab, 7))
+  reload(tab)
+  wait(4s)
+  expect stored(tab, 7) != saved and notice(tab) == ""
+  expect List.filled_by(24, i => stored(tab, 101 + i)) == others
+
+  // One fewer is still no room for another.
+  visit_wheel(tab, 1)
+  take_first_walk(tab)
+  open_cellar(tab)
+  expect listed(tab).size == 25
+  throw_away(tab, 101)
+  wait(4s)
+  expect listed(tab).size == 24 and notice(tab) == no_place
 }
 
 test "a wander that isn't being kept is only left for one in the cellar once that's agreed" {
