@@ -44,7 +44,7 @@ def expect_settled(tabs, count):
     return wheels
 
 
-with open_wheel() as first:
+with open_wheel(is_timed=True) as first:
     first.hold("z", "KeyZ", 2)
     first.hold("ArrowUp", "ArrowUp", 2)
     [first_key] = first.saves()

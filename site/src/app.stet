@@ -15,13 +15,15 @@ import ./toolbar { Help, Toolbar }
 
 // The page only moves to another wheel once the wander is safe, or the person has agreed to lose
 // it.
-claim before session.change_wheel(_) { keeper.save() returned true or dialog.confirm returned true }
+claim before session.change_wheel(_) { keeper.save returned true or dialog.confirm returned true }
 
 // A save is only removed once the person has agreed to that. Otherwise it's only replaced, by a tab
 // that has seen it, and has been allowed to write.
 claim before store.remove(_) { dialog.confirm returned true }
 claim before store.write(_, _) { Hold.try_for_place returned true }
-claim never uses Storage.set except [store.remove, store.write]
+
+// Waiting for a turn takes a lock, which counts as storage though it stores nothing.
+claim never uses Storage.set except [store.remove, store.write, store.wait_for_turn]
 
 view Page() {
   <main

@@ -82,7 +82,8 @@ pub view Cellar() {
     } else if wheel == session.wheel_number and keeper.standing != :spoiled {
       session.change_wheel(wheel)
     } else {
-      keeper.save()
+      // Other tabs hold back long enough for this one to go first.
+      keeper.save(has_turn: true)
     }
 
     @stored = store.niches()

@@ -61,13 +61,13 @@ fn look_at_store() {
   if edit @hold is some(held) { held.compare(store.read(held.wheel)) }
 }
 
-// Returns false if leaving now would lose something.
-pub fn save() -> ignorable Bool {
+// Saves at once, and returns false if leaving now would lose something.
+pub fn save(has_turn: Bool = false) -> ignorable Bool {
   look_at_store()
   if not has_news() { return true }
   wander = @draft else return true
   var held = @hold else return true
-  if held.try_for_place(store.wheels().size) {
+  if held.try_for_place(store.wheels().size, has_turn: has_turn) {
     saved_at = max(Stamp.of(Clock.now().ms()) else 0, @least_stamp)
     text = Save { ..wander, picture: @picture, saved_at }.text()
     held.note_write(text, store.write(held, text))
@@ -80,10 +80,27 @@ pub fn save() -> ignorable Bool {
   true
 }
 
+// This is for the saves that can wait, which several tabs may come to at the same moment.
+pub fn save_in_turn() {
+  look_at_store()
+  if has_news() and @hold is some(held) and held.needs_turn(store.wheels().size) {
+    take_turn()
+  } else {
+    save()
+  }
+}
+
+action take_turn() {
+  queue if running
+
+  await store.wait_for_turn()
+  save(has_turn: true)
+}
+
 // Another tab may have made room. This one may be hidden, with no frames in which to try again.
 live outside_changes = storage.watch(
   store.prefix,
-  on.outside_change: if @standing == :kept { look_at_store() } else { save() },
+  on.outside_change: if @standing == :kept { look_at_store() } else { save_in_turn() },
 )
 
 task hear_other_tabs {

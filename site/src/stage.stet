@@ -69,7 +69,7 @@ fn animate(canvas: HTMLCanvasElement) {
     keeper.note(game)
     if (session.take_wish_to_save() or last_frame >= next_save) and keeper.has_news() {
       keeper.note_picture(scene.miniature(game))
-      keeper.save()
+      keeper.save_in_turn()
       next_save = last_frame + ms_between_saves
     }
 

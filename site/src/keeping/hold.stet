@@ -2,6 +2,9 @@
 import ../wheel/wheel { WheelNumber }
 import ./shelf { most_wanders }
 
+// While there are places for this many, a first save doesn't wait for its turn.
+const most_tabs_at_once = 8
+
 // A tab is `behind` if a save arrived just after it had opened the wheel, from the tab that had it
 // before or from the browser's repairs after a crash. It then opens the wheel again by itself.
 pub table Standing | has_stopped: Bool | reason: Str {
@@ -57,15 +60,25 @@ pub fn Hold.compare(edit self, stored: Text?) {
   }
 }
 
-// Whether to write now, when the cellar has this many saves, spoiled or not.
-pub fn Hold.try_for_place(edit self, save_count: Int) -> Bool {
+// Whether there's a place for it that other tabs may be about to take as well.
+pub fn Hold.needs_turn(self, save_count: Int) -> Bool {
+  @seen is none
+    and save_count < most_wanders
+    and (@standing == :no_place or save_count + most_tabs_at_once > most_wanders)
+}
+
+// Whether to write now, when the cellar has this many saves, spoiled or not. Every tab that has
+// been turned away sees a freed place at once, so it may only take one in its turn.
+pub fn Hold.try_for_place(edit self, save_count: Int, has_turn: Bool = false) -> Bool {
   spec is_free = not old @standing.has_stopped and old @standing != :spoiled
-  claim result == (is_free and (@seen is not none or save_count < 24))
+  spec may_enter = save_count < 24 and (has_turn or old @standing != :no_place)
+  claim result == (is_free and (@seen is not none or may_enter))
   claim @seen == old @seen and (result or @standing != :kept)
 
   @has_tried_to_save = true
   if @standing.has_stopped or @standing == :spoiled { return false }
-  if @seen is not none or save_count < most_wanders { return true }
+  if @seen is not none { return true }
+  if save_count < most_wanders and (has_turn or @standing != :no_place) { return true }
   @standing = :no_place
   false
 }

@@ -2,12 +2,16 @@
 //
 // A text is written at once, so it can be saved as the page goes, which a file can't. Only the
 // `:unsent` area outlasts a browser that's killed.
+import browser
 import ../wheel/wheel { WheelNumber }
 import ./hold { Hold }
 import ./save { Save }
 import ./shelf { Niche, latest_first }
 
 pub const prefix = "cellar/"
+
+// A tab only sees another's write a little later. This is ample, even for one that's busy painting.
+const time_to_hear = 500ms
 
 fn key_of(wheel: WheelNumber) -> Text { "{prefix}{wheel}" }
 
@@ -36,3 +40,15 @@ pub fn write(hold: Hold, text: Str) -> Bool {
 }
 
 pub fn remove(wheel: WheelNumber) -> Bool { Storage.set(:unsent, key_of(wheel), none) }
+
+// This returns in one tab at a time, once that has had time to see what the one before it wrote,
+// and whether the tab that freed a place has filled it.
+pub fn wait_for_turn() {
+  if not window.is_secure_context { return await wait_without_lock() }
+  _ = await navigator.locks.request(prefix, _ => await sleep(time_to_hear)) catch _ {
+    await wait_without_lock()
+  }
+}
+
+// Where the browser gives no lock, tabs can only keep apart by chance.
+fn wait_without_lock() { await sleep(time_to_hear + 1ms * Random.below(2000)) }
