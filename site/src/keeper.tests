@@ -4,8 +4,8 @@ import ./play/game { pull_back_from_breath }
 import ./rules/diary { Move, moves_in }
 import ./twin { Twin }
 import ./visit {
-  blank_tab, canvas, heading, hold_up, is_breath, notice, open_wheel, pierce_above, reload, stored,
-  take_first_walk, visit_wheel,
+  blank_tab, canvas, click_at, heading, hint, hold_up, is_breath, notice, open_wheel, pierce_above,
+  reload, stored, take_first_walk, visit_wheel,
 }
 
 with test_tabs
@@ -90,6 +90,35 @@ test "a needle that was on its way at a reload still lands" {
   expect heading(tab) == "Wheel 7 · 1 of 37 chambers open"
   wait(2s)
   expect heading(tab) == "Wheel 7 · 2 of 37 chambers open"
+}
+
+test "so does one that the breath was still going to meet, once, however the wander is opened" {
+  set_time_limit(10m)
+  var tab = open_wheel(7)
+  tab.click("Drift in")
+  wait(3s)
+  click_at(tab, 638.0, 15.0)
+  (way, pause) = each(("reload", 1s), ("reload", 0s), ("cellar", 1s), ("another tab", 1s))
+  wait(pause)
+  expect hint(tab) == "Here comes the cheesemaker's needle…"
+  match way {
+    "reload" => reload(tab)
+    "cellar" => {
+      for key in ["n", "c", "enter"] {
+        tab.press(key)
+        wait(500ms)
+      }
+    }
+    else => tab = open_wheel(7)
+  }
+
+  for _ in 0..2 {
+    wait(7500ms)
+    expect heading(tab) == "Wheel 7 · 2 of 37 chambers open"
+    reload(tab)
+  }
+
+  expect saved_moves(tab, 7).count(move => move is :pierce) == 1
 }
 
 test "while saves are refused the last good one stays, and the page says so and asks" {
