@@ -1,6 +1,7 @@
 // Keeps the wander that's on the stage.
 import browser
 import storage
+import ./keeping/draft { draft_of }
 import ./keeping/hold { Hold }
 import ./keeping/save { Save, Stamp }
 import ./keeping/shelf { stamp_after }
@@ -42,17 +43,7 @@ pub fn spoil() {
 
 pub fn note_picture(take address: Text) { @picture = address }
 
-pub fn note(game: Game) {
-  if not game.has_stepped() { return }
-  @draft = Save {
-    marks: game.cheese.diary.marks,
-    awaits_needle: game.errand is :awaiting_needle(_),
-    open_count: u8(game.cheese.wander.open_chambers.size),
-    chamber_count: u8(game.wheel.chambers.size),
-    picture: "",
-    saved_at: 0,
-  }
-}
+pub fn note(game: Game) { @draft = draft_of(game) }
 
 // A diary stops growing once a resting breath's blue is all ripe, and so the saving stops too.
 pub fn has_news() -> Bool { @draft != @last_saved and not @standing.has_stopped }

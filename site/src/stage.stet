@@ -5,6 +5,7 @@ import worker
 import widgets/toasts
 import ./controls
 import ./keeper
+import ./keeping/draft { game_of }
 import ./paint/scene { Scene }
 import ./play/game { Game }
 import ./play/status { Status, status_of }
@@ -30,16 +31,11 @@ fn open_game(wheel: WheelNumber) -> Game {
   session.report(Status { hint: :fetching })
 
   // This can take a few seconds, so a worker does it if there's one to be had.
-  marks = save.marks
-  resumed = await worker.run(() => Game.resumed(wheel, marks, screen))
-    else Game.resumed(wheel, marks, screen)
-  game = resumed else {
+  resumed = await worker.run(() => game_of(save, wheel, screen)) else game_of(save, wheel, screen)
+  resumed else {
     keeper.spoil()
     return Game(wheel, screen, has_begun: session.skips_welcome)
   }
-
-  if save.awaits_needle { session.ask(:pierce) }
-  game
 }
 
 fn animate(canvas: HTMLCanvasElement) {

@@ -39,3 +39,5 @@ pub fn Save.read(text: Str) -> Save? {
 }
 
 pub fn Save.is_finished(self) -> Bool { @open_count == @chamber_count }
+
+pub fn Save.expects_needle(self) -> Bool { @awaits_needle }
