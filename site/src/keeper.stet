@@ -12,8 +12,8 @@ import ./wheel/wheel { WheelNumber }
 var hold: Hold? = none
 pub live standing = @hold?.standing else :kept
 
-// The wander as of the last frame, from its first step on. A page that's going gets no more frames,
-// so this has to be at hand. Its picture is the one from the last regular save.
+// The wander as of the last frame, once there's anything to keep. A page that's going gets no more
+// frames, so this has to be at hand. Its picture is the one from the last regular save.
 var draft: Save? = none
 var picture = ""
 

@@ -74,7 +74,11 @@ fn animate(canvas: HTMLCanvasElement) {
     last_frame = now
     requests = session.take_requests()
     if keeper.standing.has_stopped { continue }
+    errand = game.errand
     for request in requests { game.handle(request) }
+
+    // A call for the needle is saved at once, in case another tab is the next to open the wander.
+    if game.errand != errand { next_save = now }
     game.advance(seconds, mold => scene.stain.note_growth(mold))
   }
 }

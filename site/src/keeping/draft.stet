@@ -12,10 +12,13 @@ pub fn draft_of(game: Game) -> Save? {
       and save.expects_needle() == (game.errand is not :drifting)
   }
 
-  if not game.has_stepped() { return none }
+  claim if game.errand is :going_to_pierce(end) { result?.going_to_pierce == end }
+
+  if not game.has_stepped() and game.errand is :drifting { return none }
   Save {
     marks: game.cheese.diary.marks,
     awaits_needle: game.errand is :awaiting_needle(_),
+    going_to_pierce: if game.errand is :going_to_pierce(end) { end } else { none },
     open_count: u8(game.cheese.wander.open_chambers.size),
     chamber_count: u8(game.wheel.chambers.size),
     picture: "",
@@ -29,5 +32,6 @@ pub fn game_of(save: Save, wheel: WheelNumber, screen: Point) -> Game? {
 
   var game = try Game.resumed(wheel, save.marks, screen)
   if save.awaits_needle { game.handle(:pierce) }
+  if save.going_to_pierce is some(end) { game.go_on_to_pierce(end) }
   game
 }

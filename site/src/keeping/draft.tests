@@ -1,6 +1,6 @@
 import random
 import vectors { vec2 }
-import ../play/game { close_game }
+import ../play/game { after_first_walk, close_game }
 
 fn pass(edit game: Game, seconds: F64) {
   end = game.seconds + seconds
@@ -40,4 +40,15 @@ test "whenever a wander is put away, and however often, the needle that was call
   }
 
   panic("too few taps called the needle")
+}
+
+test "a save that names a spot where no needle can come keeps its walk, and calls none" {
+  set_time_limit(2m)
+  game = after_first_walk(7)
+  save = draft_of(game) else panic("it has stepped")
+  sealed_end = game.wheel.maze.spots.find_last_where(spot => spot.is_dead_end())
+  for spot in [some(game.cheese.wander.at), some(0), sealed_end, some(1_000_000)] {
+    back = game_of(Save { ..save, going_to_pierce: spot }, 7, game.screen) else panic("it's sound")
+    expect back.errand is :drifting and back.cheese.wander.at == game.cheese.wander.at
+  }
 }

@@ -5,7 +5,9 @@ import json { Json }
 // The counts and the picture are for the cellar to show. The cheese comes from the marks alone.
 pub data Save {
   marks: List<u8>,
+  // A needle has left the rind for the breath's dead end, or the breath is on its way to this one.
   awaits_needle: Bool,
+  going_to_pierce: Size? = none,
   open_count: u8,
   chamber_count: u8,
   // A `data:` address.
@@ -40,4 +42,4 @@ pub fn Save.read(text: Str) -> Save? {
 
 pub fn Save.is_finished(self) -> Bool { @open_count == @chamber_count }
 
-pub fn Save.expects_needle(self) -> Bool { @awaits_needle }
+pub fn Save.expects_needle(self) -> Bool { @awaits_needle or @going_to_pierce is not none }

@@ -262,6 +262,16 @@ fn Game.go_and_pierce(edit self, end: Size) {
   if @errand is not :awaiting_needle(_) { @errand = :going_to_pierce(end) }
 }
 
+// Takes up the errand of a wander that was put away. A damaged save may name any spot at all.
+pub fn Game.go_on_to_pierce(edit self, end: Size) {
+  claim identical(@cheese, old @cheese)
+
+  wander = @cheese.wander
+  if (end == wander.at or not route_to(wander, end).is_empty()) and wander.can_pierce(end) {
+    @go_and_pierce(end)
+  }
+}
+
 spec fn Game.is_at_rest(self) -> Bool {
   @errand is :drifting and @destination is none and @journey is none and @breath.next is none
 }
