@@ -3,6 +3,7 @@
 import random { Rng }
 import test_tabs { BrowserTab, css, wait }
 import vectors { vec2 }
+import ./cellar { fill_cellar }
 import ./keeping/save { Save, save_at }
 import ./rules/grid { Point }
 import ./visit { canvas, heading, hint, hold_up, open_wheel, pull_back, steps_in, take_first_walk }
@@ -145,6 +146,28 @@ test "nor does one that leaves the welcome, or opens another wheel, press what c
 
   press_twice(tab, middle_of(tab, "New wheel"), by_finger, edit rng)
   expect tab.is_visible(css(".welcome"))
+}
+
+test "nor does it answer a question that has come up under it, or go on through one" {
+  set_time_limit(5m)
+  tab = open_wheel(7)
+  fill_cellar(tab)
+  take_first_walk(tab)
+  (by_finger, gap) = each((false, 300ms), (false, 480ms), (true, 480ms))
+  var rng = random.new(1)
+  open_by(tab, "n")
+  leave = middle_of(tab, "Leave it")
+  press_twice(tab, middle_of(tab, "Stay in this one"), by_finger, edit rng)
+  expect tab.count(css("dialog")) == 0
+
+  // Another wander's picture lies just where "Leave it" will.
+  open_by(tab, "c")
+  press_at(tab, leave, by_finger)
+  wait(gap)
+  expect tab.is_visible("Leave it")
+  press_at(tab, leave, by_finger)
+  wait(3s)
+  expect tab.is_visible("Leave it") and heading(tab) == "Wheel 7 · 2 of 37 chambers open"
 }
 
 test "a second press still counts if it's somewhere else, or over half a second later" {
