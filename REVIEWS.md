@@ -1,5 +1,7 @@
 # Reviews
 
+Of the bugs below, three are still open: the first review's 4, and the second's 3 and 5. The rest have been fixed.
+
 ## 2027-01-08, of e2404ec
 
 I drove the built page in Chromium with no GPU, by mouse, finger and keys. I tried journeys, double presses, reloads, two tabs, a killed browser, a full cellar, full storage, spoiled saves, odd addresses and hour-long wanders. I also played the game at random on 120 wheels, at 4 to 144 frames a second. There every journey ended on time at the nearest spot and called no needle, every held aim came to rest, and all 360 saves came back cell for cell. I found no way to lose a saved wander on the page, and no proved rule that fails.
