@@ -251,7 +251,7 @@ dialog.cellar {
       display: grid;
       grid-template-columns: 1fr 1fr;
 
-      button { width: 100% }
+      button { min-width: 100% }
       .primary { grid-column: 1 / -1 }
 
       /* From this width up, the cellar's button has its word. */

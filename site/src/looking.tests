@@ -72,7 +72,7 @@ test "a finger that's held alone for a second draws the breath toward it" {
 
 // The fingers land up to 0.15 seconds apart, and the first may slide meanwhile.
 fn pinch(tab: BrowserTab, edit rng: Rng) {
-  x = 100.0 + 500.0 * rng.float()
+  x = 100.0 + 450.0 * rng.float()
   tab.finger_down(canvas, x, 100.0)
   if rng.chance(0.5) { tab.finger_move(canvas, x, 120.0) }
   wait(1ms * rng.below(150))
