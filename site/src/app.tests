@@ -1,5 +1,5 @@
 import test_tabs { css, wait }
-import ./visit { canvas, click_at, drift_in, is_curd, is_sea_green, open_wheel }
+import ./helpers/visit { canvas, click_at, drift_in, is_curd, is_sea_green, open_wheel }
 
 with test_tabs
 

@@ -1,38 +1,18 @@
 import test_tabs { BrowserTab, becomes_true, css, wait }
-import ./keeping/save { Save, save_at }
-import ./visit {
+import ./helpers/cellar { fill_cellar, no_place, open_cellar, throw_away }
+import ./helpers/saves { stepless_save, without_piercings }
+import ./helpers/visit {
   canvas, heading, hold_up, is_sea_green, notice, open_wheel, reload, stored, take_first_walk,
   visit_wheel,
 }
+import ./keeping/save { Save }
 
 with test_tabs
-
-pub const no_place =
-  "This wander isn't being kept. The cellar is full, so throw one away to make room."
 
 const spoiled =
   "This wander isn't being kept. The wheel has a spoiled save, so throw that away in the cellar."
 
-pub fn open_cellar(tab: BrowserTab) {
-  tab.press("c")
-  wait(500ms)
-}
-
 fn listed(tab: BrowserTab) -> List<Text> { tab.texts(css(".cellar li")) }
-
-pub fn throw_away(tab: BrowserTab, wheel: Int, answer: Str = "Throw it away") {
-  tab.click("Throw away wheel {wheel}")
-  tab.click(answer)
-  wait(500ms)
-}
-
-// Wheels 101 to 124, of which the last is the latest, and every fifth is finished.
-pub fn fill_cellar(tab: BrowserTab) {
-  for wheel in 101..=124 {
-    save = Save { ..save_at(wheel), marks: [209], open_count: if wheel % 5 == 0 { 37 } else { 2 } }
-    tab.store(:unsent, "cellar/{wheel}", save.text())
-  }
-}
 
 test "the cellar starts empty, lists wanders latest first, and throws one away once that's agreed" {
   set_time_limit(10m)
@@ -151,9 +131,9 @@ test "a spoiled save is listed as that and left alone, until it's thrown away" {
   visit_wheel(tab, 2)
   text = stored(tab, 7) else panic("it was saved")
   save = Save.read(text) else panic("it's sound")
-  unpierced = Save { ..save, marks: save.marks.filter(mark => mark != 208) }
+  unpierced = without_piercings(save)
   bad: Text = if each(true, false) { text.first_bytes(text.size / 2) } else { unpierced.text() }
-  first = Save { ..save_at(5), marks: [209] }.text()
+  first = stepless_save().text()
   tab.store(:unsent, "cellar/7", bad)
   tab.store(:unsent, "cellar/1", first)
 

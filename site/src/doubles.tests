@@ -3,10 +3,12 @@
 import random { Rng }
 import test_tabs { BrowserTab, css, wait }
 import vectors { vec2 }
-import ./cellar { fill_cellar }
-import ./keeping/save { Save, save_at }
+import ./helpers/cellar { fill_cellar }
+import ./helpers/saves { stepless_save }
+import ./helpers/visit {
+  canvas, heading, hint, hold_up, open_wheel, pull_back, steps_in, take_first_walk,
+}
 import ./rules/grid { Point }
-import ./visit { canvas, heading, hint, hold_up, open_wheel, pull_back, steps_in, take_first_walk }
 import ./wheel/shapes { polar }
 
 with test_tabs
@@ -134,7 +136,7 @@ test "wherever a double press closes a dialog or changes the view, it does that 
 test "nor does one that leaves the welcome, or opens another wheel, press what comes next" {
   set_time_limit(5m)
   tab = open_wheel(7)
-  tab.store(:unsent, "cellar/1", Save { ..save_at(5), marks: [209] }.text())
+  tab.store(:unsent, "cellar/1", stepless_save().text())
   (by_finger, seed) = each((false, 1), (true, 2))
   var rng = random.new(seed)
   press_twice(tab, middle_of(tab, "Drift in"), by_finger, edit rng)

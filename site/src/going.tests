@@ -1,16 +1,14 @@
 // Going to a place by pressing it on the distant window. These are all on wheel 7.
 import test_tabs { BrowserTab, css, wait }
 import vectors { vec2 }
-import ./keeping/save { Save, save_at }
-import ./play/camera { Camera }
-import ./rules/grid { Point }
-import ./trials/long_walk { marks_of_an_hour }
-import ./visit {
+import ./helpers/saves { finished_save }
+import ./helpers/visit {
   breath_in, canvas, click_at, heading, hint, hold_up, is_breath, open_wheel, pull_back, reload,
   stored, take_first_walk, tap_at, visit_wheel,
 }
+import ./play/camera { Camera }
+import ./rules/grid { Point }
 import ./wheel/shapes { distance }
-import ./wheel/wheel { Wheel }
 
 with test_tabs
 
@@ -141,8 +139,7 @@ test "a tap on the welcome only drifts in, and leaves the cellar empty" {
 test "in a finished wheel, the very bottom is under three seconds from the very top" {
   set_time_limit(5m)
   tab = open_wheel(2)
-  marks = marks_of_an_hour(Wheel(7).maze, 37, 60)
-  tab.store(:unsent, "cellar/7", Save { ..save_at(1), marks }.text())
+  tab.store(:unsent, "cellar/7", finished_save().text())
   visit_wheel(tab, 7)
   wait(1s)
   click_at(tab, 640.0, 84.0)

@@ -1,12 +1,12 @@
 import test_tabs { BrowserTab, css, wait }
-import ./keeping/save { save_at }
-import ./play/game { pull_back_from_breath }
-import ./rules/diary { Move, moves_in }
-import ./twin { Twin }
-import ./visit {
+import ./helpers/saves { save_at }
+import ./helpers/twin { Twin }
+import ./helpers/visit {
   blank_tab, canvas, click_at, heading, hint, hold_up, is_breath, notice, open_wheel, pierce_above,
   reload, stored, take_first_walk, visit_wheel,
 }
+import ./play/game { pull_back_from_breath }
+import ./rules/diary { Move, moves_in }
 
 with test_tabs
 

@@ -2,13 +2,11 @@
 import random
 import test_tabs { BrowserTab, css, wait }
 import vectors { vec2 }
-import ./keeping/save { Save, save_at }
+import ./helpers/saves { finished_save }
+import ./helpers/visit { blank_tab, canvas, heading, pull_back, take_first_walk, visit_wheel }
 import ./play/camera { Camera, Frame }
-import ./trials/long_walk { marks_of_an_hour }
-import ./visit { blank_tab, canvas, heading, pull_back, take_first_walk, visit_wheel }
 import ./wheel/shapes { polar }
 import ./wheel/tracery { glass_radius }
-import ./wheel/wheel { Wheel }
 
 with test_tabs
 
@@ -43,8 +41,7 @@ test "on any screen, the buttons, the title and the hint cover neither the glass
 
   // A finished wheel has the longest title.
   visit_wheel(tab, 2)
-  marks = marks_of_an_hour(Wheel(7).maze, 37, 60)
-  tab.store(:unsent, "cellar/7", Save { ..save_at(1), marks }.text())
+  tab.store(:unsent, "cellar/7", finished_save().text())
   visit_wheel(tab, 7)
   wait(1s)
   expect heading(tab) == "Wheel 7 · 37 of 37 chambers open"

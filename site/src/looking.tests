@@ -1,7 +1,7 @@
 // Changing how near you look never moves a resting breath. These are all on wheel 7.
 import random { Rng }
 import test_tabs { BrowserTab, wait }
-import ./visit { breath_in, canvas, hold_up, open_wheel, saved_steps, steps_in }
+import ./helpers/visit { breath_in, canvas, hold_up, open_wheel, saved_steps, steps_in }
 
 with test_tabs
 

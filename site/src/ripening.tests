@@ -1,12 +1,12 @@
 // Blue never fades on the canvas either.
 import test_tabs
 import vectors { vec2 }
-import ./likeness { samples_of }
+import ./helpers/likeness { samples_of }
+import ./helpers/twin { Twin }
+import ./helpers/visit { is_cobalt }
 import ./play/camera { Frame }
 import ./rules/grid { Point }
 import ./rules/wander { Wander }
-import ./twin { Twin }
-import ./visit { is_cobalt }
 import ./wheel/shapes { distance, distance_to_edge }
 
 with test_tabs

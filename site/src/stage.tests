@@ -1,9 +1,9 @@
 import test_tabs { BrowserTab, TestColor, css, wait }
+import ./helpers/twin { Twin }
+import ./helpers/visit { canvas, drift_in, is_curd, open_wheel }
 import ./play/camera { Camera }
 import ./play/game { false_end }
 import ./rules/grid { cell_at }
-import ./twin { Twin }
-import ./visit { canvas, drift_in, is_curd, open_wheel }
 import ./wheel/shapes { distance, polar }
 
 with test_tabs

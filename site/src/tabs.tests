@@ -1,8 +1,8 @@
 // Several tabs at once, with one cellar between them.
 import test_tabs { BrowserTab, css, wait }
-import ./cellar { fill_cellar, no_place, open_cellar, throw_away }
-import ./keeping/save { Save, save_at }
-import ./visit {
+import ./helpers/cellar { fill_cellar, no_place, open_cellar, throw_away }
+import ./helpers/saves { stepless_save }
+import ./helpers/visit {
   canvas, heading, hold_up, notice, open_wheel, pierce_above, reload, stored, take_first_walk,
 }
 
@@ -90,7 +90,7 @@ test "a tab that has heard nothing still won't save over a newer wander, or one 
   tab = open_small(7)
   set_off(tab)
   wait(3s)
-  newer: Text? = each(none, some(Save { ..save_at(5), marks: [209] }.text()))
+  newer: Text? = each(none, some(stepless_save().text()))
   tab.store(:unsent, "cellar/7", newer, is_heard: false)
   tab.hide()
   expect stored(tab, 7) == newer and why_stopped(tab) != ""

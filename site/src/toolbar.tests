@@ -1,5 +1,5 @@
 import test_tabs { becomes_true, css, wait }
-import ./visit { canvas, drift_in, hold_up, is_curd, is_sea_green, open_wheel }
+import ./helpers/visit { canvas, drift_in, hold_up, is_curd, is_sea_green, open_wheel }
 
 with test_tabs
 

@@ -1,11 +1,11 @@
 // Every view shows the one cheese.
 import test_tabs { becomes_true }
 import vectors { vec2 }
-import ./likeness { expect_likeness }
-import ./picture { read_png }
+import ./helpers/likeness { expect_likeness }
+import ./helpers/picture { read_png }
+import ./helpers/twin { after_a_wander, expect_whole_wander }
+import ./helpers/visit { is_breath }
 import ./play/camera { Frame }
-import ./twin { after_a_wander, expect_whole_wander }
-import ./visit { is_breath }
 
 with test_tabs
 

@@ -1,13 +1,4 @@
-pub fn save_at(saved_at: Stamp) -> Save {
-  Save {
-    marks: [76, 77, 208],
-    awaits_needle: false,
-    open_count: 2,
-    chamber_count: 37,
-    picture: "",
-    saved_at,
-  }
-}
+import ../helpers/saves { save_at }
 
 test "a save reads back, but not if it's cut short anywhere" (save: Save) {
   text = save.text()

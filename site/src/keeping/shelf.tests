@@ -1,5 +1,5 @@
+import ../helpers/saves { save_at, without_piercings }
 import ../play/game { after_first_walk }
-import ./save { save_at }
 
 test "the latest comes first and a spoiled one last, and a tie keeps its order" {
   niches = [
@@ -25,8 +25,7 @@ test "a walk is sound in its own wheel, and not without its piercing" {
 
   save = Save { ..save_at(0), marks: game.cheese.diary.marks }
   expect Niche { wheel: 7, save }.is_sound() and not Niche { wheel: 2, save }.is_sound()
-  unpierced = Save { ..save, marks: save.marks.filter(mark => mark != 208) }
-  expect not Niche { wheel: 7, save: unpierced }.is_sound()
+  expect not Niche { wheel: 7, save: without_piercings(save) }.is_sound()
 }
 
 expect wheels_other_than([1, 7, 7, 999]).size == 996

@@ -1,8 +1,8 @@
 import random { Rng }
 import vectors { vec2 }
+import ../helpers/cheeses { expect_same_cheese }
 import ../rules/cheese { travel }
 import ../rules/maze { way_to }
-import ../rules/retrace { expect_same_cheese }
 import ../wheel/shapes { distance, polar }
 
 const screen_middle: Point = vec2(640.0, 400.0)

@@ -1,6 +1,6 @@
 import random
 import vectors { vec2 }
-import ../rules/retrace { expect_same_cheese }
+import ../helpers/cheeses { expect_same_cheese }
 import ../trials/player { Player }
 import ../wheel/shapes { polar }
 import ../wheel/wheel { WheelNumber }

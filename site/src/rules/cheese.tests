@@ -1,7 +1,7 @@
 import vectors { vec2 }
+import ../helpers/cheeses { row_of_three }
 import ./diary { moves_in, ticks_to_settle }
 import ./grid { cell_count, line_at, side }
-import ./maze { row_of_three }
 
 // The row of three chambers, with a hollow at the first spot. A step to the side costs 200.
 fn small_cheese(second_wall: F64 = 45.0, firmness: u8 = 99) -> Cheese? {

@@ -1,21 +1,4 @@
-import vectors { vec2 }
-
-// Three chambers in a row, with a dead end on each side of each wall.
-//
-//     0 - 1 - 2 | 3 - 4 | 5 - 6
-//
-// A needle through either of the outer ends comes out in the middle chamber.
-pub fn row_of_three() -> List<Spot> {
-  [
-    Spot { at: vec2(0.0, 0.0), chamber: 0, cracks: [1], beyond: 3 },
-    Spot { at: vec2(10.0, 0.0), chamber: 0, cracks: [0, 2] },
-    Spot { at: vec2(20.0, 0.0), chamber: 0, cracks: [1], beyond: 3 },
-    Spot { at: vec2(30.0, 0.0), chamber: 1, cracks: [4], beyond: 2 },
-    Spot { at: vec2(40.0, 0.0), chamber: 1, cracks: [3], beyond: 5 },
-    Spot { at: vec2(50.0, 0.0), chamber: 2, cracks: [6], beyond: 4 },
-    Spot { at: vec2(60.0, 0.0), chamber: 2, cracks: [5], beyond: 4 },
-  ]
-}
+import ../helpers/cheeses { row_of_three }
 
 fn is_refused_after(change: fn(edit List<Spot>)) -> Bool {
   var spots = row_of_three()

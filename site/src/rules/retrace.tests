@@ -1,8 +1,8 @@
 import random { Rng }
+import ../helpers/cheeses { expect_same_cheese }
 import ../wheel/paste { cheese_of }
 import ../wheel/wheel { Wheel, WheelNumber }
 import ./diary { moves_in }
-import ./grid { cell_count }
 
 fn fresh(number: WheelNumber) -> Cheese {
   cheese_of(Wheel(number)) else panic("it's a sound wheel")
@@ -10,26 +10,6 @@ fn fresh(number: WheelNumber) -> Cheese {
 
 fn brought_back(cheese: Cheese, number: WheelNumber) -> Cheese {
   retraced(fresh(number), moves_in(cheese.diary.marks)) else panic("it's an allowed walk")
-}
-
-// It's all that can be seen of a cheese, and all that its growth from here on depends on.
-pub fn expect_same_cheese(back: Cheese, saved: Cheese) {
-  expect back.wander == saved.wander and back.diary == saved.diary
-  expect back.mold.air.entry_list() == saved.mold.air.entry_list()
-  expect growing_by_chamber(back.mold) == growing_by_chamber(saved.mold)
-  var unlike = 0
-  for cell in 0..cell_count {
-    if back.mold.vigor[cell] != saved.mold.vigor[cell]
-        or back.mold.ripeness(cell) != saved.mold.ripeness(cell) {
-      unlike += 1
-    }
-  }
-
-  expect unlike == 0
-}
-
-fn growing_by_chamber(mold: Mold) -> List<Cell> {
-  mold.growing.sorted_by(cell => mold.paste.chambers[cell])
 }
 
 fn rest(edit cheese: Cheese, ticks: Int) {

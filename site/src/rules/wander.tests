@@ -1,4 +1,5 @@
-import ./maze { row_of_three, way_to }
+import ../helpers/cheeses { row_of_three }
+import ./maze { way_to }
 
 fn new_wander() -> Wander {
   Wander(Maze.checked(row_of_three()) else panic("it's a sound maze"))

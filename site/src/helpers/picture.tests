@@ -1,7 +1,7 @@
 // Reads the kind of PNG that a canvas writes: 8 bits each of red, green, blue and opacity.
 import gzip
 import test_tabs { TestColor }
-import ./rules/grid { Point }
+import ../rules/grid { Point }
 
 pub data Picture { width: Int, height: Int, bytes: List<u8> }
 

@@ -1,13 +1,13 @@
 // Compares a picture with the mold, wherever there's plain glass that should have one clear look.
 import test_tabs { TestColor }
 import vectors { vec2 }
-import ./play/camera { Frame }
-import ./play/game { Game }
-import ./rules/grid { Point, cell_at }
-import ./rules/mold { ticks_to_ripen }
+import ../play/camera { Frame }
+import ../play/game { Game }
+import ../rules/grid { Point, cell_at }
+import ../rules/mold { ticks_to_ripen }
+import ../wheel/panes { outline_of_pane }
+import ../wheel/shapes { distance, distance_to_edge, is_inside }
 import ./visit { is_cobalt, is_curd, is_sea_green }
-import ./wheel/panes { outline_of_pane }
-import ./wheel/shapes { distance, distance_to_edge, is_inside }
 
 pub type Look = sealed | bare | sea_green | cobalt
 

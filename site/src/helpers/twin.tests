@@ -1,12 +1,12 @@
 // The page, and beside it a second game that says what the page should show.
 import test_tabs { BrowserTab, TestColor, open_blank_tab, wait }
 import vectors { vec2 }
+import ../rules/grid { Point }
+import ../trials/player { Player, frames_a_second }
+import ../wheel/shapes { distance }
+import ../wheel/wheel { WheelNumber }
 import ./likeness { Look, Sample, expect_likeness }
-import ./rules/grid { Point }
-import ./trials/player { Player, frames_a_second }
 import ./visit { canvas }
-import ./wheel/shapes { distance }
-import ./wheel/wheel { WheelNumber }
 
 pub data Twin { tab: BrowserTab, player: Player }
 

@@ -1,10 +1,10 @@
 // Helpers for the page's tests. Most use wheel 1, which has 37 chambers, and a crack that runs
 // straight up and down through its heart.
 import test_tabs { BrowserTab, TestColor, css, open_blank_tab, wait }
-import ./keeping/save { Save }
-import ./rules/diary { moves_in }
-import ./rules/grid { Point }
-import ./wheel/wheel { Wheel }
+import ../keeping/save { Save }
+import ../rules/diary { moves_in }
+import ../rules/grid { Point }
+import ../wheel/wheel { Wheel }
 
 pub const canvas = css("canvas")
 
