@@ -5,7 +5,7 @@ import ./helpers/visit {
   blank_tab, canvas, click_at, heading, hint, hold_up, is_breath, notice, open_wheel, pierce_above,
   reload, stored, take_first_walk, visit_wheel,
 }
-import ./play/game { pull_back_from_breath }
+import ./play/game { pull_back_at_once }
 import ./rules/diary { Move, moves_in }
 
 with test_tabs
@@ -35,7 +35,7 @@ test "a wander comes back as it was, after a reload or after a day, and goes on 
   }
 
   // The second game has had no reload, and pulls back. The page takes one more frame to open.
-  pull_back_from_breath(edit page.player.game)
+  pull_back_at_once(edit page.player.game)
   page.player.wait(2.0)
   page.player.moves = []
   wait(2250ms)

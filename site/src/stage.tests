@@ -1,8 +1,8 @@
 import test_tabs { BrowserTab, TestColor, css, wait }
+import ./helpers/games { false_end }
 import ./helpers/twin { Twin }
 import ./helpers/visit { canvas, drift_in, is_curd, open_wheel }
 import ./play/camera { Camera }
-import ./play/game { false_end }
 import ./rules/grid { cell_at }
 import ./wheel/shapes { distance, polar }
 

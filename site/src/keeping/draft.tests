@@ -1,13 +1,6 @@
 import random
 import vectors { vec2 }
-import ../play/game { after_first_walk, close_game }
-
-fn pass(edit game: Game, seconds: F64) {
-  end = game.seconds + seconds
-  while game.seconds < end {
-    game.advance(0.125, _ => {})
-  }
-}
+import ../helpers/games { after_first_piercing, close_game, pass }
 
 fn reopened(game: Game) -> Game {
   text = (draft_of(game) else panic("there's something to keep")).text()
@@ -25,17 +18,17 @@ test "whenever a wander is put away, and however often, the needle that was call
     :going_to_pierce(end) = game.errand else continue
     call_count += 1
     var back = copy game
-    pass(edit game, 10.0)
+    pass(edit game, 10.0, frame_rate: 8.0)
     expect game.cheese.wander.bores.has(end)
 
     // It's put away at once, and then again and again until the needle has landed.
     while back.errand is not :drifting {
       back = reopened(back)
-      pass(edit back, 2.0 * rng.float())
+      pass(edit back, 2.0 * rng.float(), frame_rate: 8.0)
     }
 
     back = reopened(back)
-    pass(edit back, 10.0)
+    pass(edit back, 10.0, frame_rate: 8.0)
     expect back.cheese.wander.bores == game.cheese.wander.bores and back.cheese.wander.at == end
   }
 
@@ -44,7 +37,7 @@ test "whenever a wander is put away, and however often, the needle that was call
 
 test "a save that names a spot where no needle can come keeps its walk, and calls none" {
   set_time_limit(2m)
-  game = after_first_walk(7)
+  game = after_first_piercing()
   save = draft_of(game) else panic("it has stepped")
   sealed_end = game.wheel.maze.spots.find_last_where(spot => spot.is_dead_end())
   for spot in [some(game.cheese.wander.at), some(0), sealed_end, some(1_000_000)] {

@@ -1,5 +1,5 @@
+import ../helpers/games { after_first_piercing, pass }
 import ../helpers/saves { save_at, without_piercings }
-import ../play/game { after_first_walk }
 
 test "the latest comes first and a spoiled one last, and a tie keeps its order" {
   niches = [
@@ -16,12 +16,10 @@ test "the latest comes first and a spoiled one last, and a tie keeps its order" 
 
 test "a walk is sound in its own wheel, and not without its piercing" {
   set_time_limit(2m)
-  var game = after_first_walk(7)
+  var game = after_first_piercing()
   expect game.cheese.wander.exits(game.cheese.wander.at).size == 2
   game.handle(:aim(:place(game.wheel.chambers[1].hollow.at)))
-  for _ in 0..8 {
-    game.advance(0.25, _ => {})
-  }
+  pass(edit game, 2.0, frame_rate: 4.0)
 
   save = Save { ..save_at(0), marks: game.cheese.diary.marks }
   expect Niche { wheel: 7, save }.is_sound() and not Niche { wheel: 2, save }.is_sound()

@@ -1,36 +1,25 @@
 import random { Rng }
 import vectors { vec2 }
 import ../helpers/cheeses { expect_same_cheese }
+import ../helpers/games {
+  after_first_piercing, at_second_dead_end, click, close_game, false_end, pass, pull_back, tap,
+}
 import ../rules/cheese { travel }
 import ../rules/maze { way_to }
 import ../wheel/shapes { distance, polar }
 
 const screen_middle: Point = vec2(640.0, 400.0)
 
-pub fn close_game(number: WheelNumber = 1) -> Game {
-  var game = Game(number, screen_middle * 2.0)
-  game.camera = Camera { distance: 0.0, wanted_distance: 0.0 }
-  game
-}
-
-pub fn pull_back_from_breath(edit game: Game) { game.camera = Camera { focus: game.breath.at } }
-
-fn Game.wait(edit self, seconds: Int, frame_rate: Int = 10) {
-  for _ in 0..seconds * frame_rate {
-    @advance(1.0 / F64(frame_rate), _ => {})
-  }
-}
-
 test "the breath drifts toward the pointer, and comes to rest at the wall" {
   var game = close_game()
   for eighth in 0..8 {
     direction = polar(1.0, F64(eighth) * 0.785)
     game.aim = :place(vec2(0.0, 0.0))
-    game.wait(4)
+    pass(edit game, 4.0)
     game.aim = :pixel(screen_middle + direction * 380.0)
-    game.wait(5)
+    pass(edit game, 5.0)
     rest = game.breath.at
-    game.wait(1)
+    pass(edit game, 1.0)
     expect game.breath.at == rest and game.breath.next is none
     expect rest.dot(direction) > 200.0 and game.cheese.wander.spot().chamber == 0
   }
@@ -39,7 +28,7 @@ test "the breath drifts toward the pointer, and comes to rest at the wall" {
 test "it stops under a pointer that's near" {
   var game = close_game()
   game.aim = :pixel(screen_middle + vec2(0.0, -70.0))
-  game.wait(3)
+  pass(edit game, 3.0)
   expect distance(game.frame().to_screen(game.breath.at), vec2(640.0, 330.0)) < 15.0
 }
 
@@ -102,7 +91,7 @@ test "with every wall pierced, the keys can cross wherever there's a bore, eithe
 test "the frame rate doesn't change the pace" {
   var game = close_game()
   game.aim = :place(vec2(0.0, -400.0))
-  game.wait(2, frame_rate: each(16, 128))
+  pass(edit game, 2.0, frame_rate: each(16.0, 128.0))
 
   // It takes about a second to cross the hollow's 62 units, and then goes 150 in the next.
   expect game.cheese.mold.now == 40 and game.breath.at.y.is_near(-212.0, 12.0)
@@ -111,7 +100,7 @@ test "the frame rate doesn't change the pace" {
 test "while pulled back, the breath rests and the blue goes on growing" {
   var game = Game(1, screen_middle * 2.0)
   game.aim = :pixel(vec2(0.0, 0.0))
-  game.wait(2)
+  pass(edit game, 2.0)
   expect game.cheese.wander.visited.size == 1 and game.cheese.mold.growing.size > 100
 }
 
@@ -120,19 +109,19 @@ const above: Point = vec2(640.0, 20.0)
 fn at_top_of_heart() -> Game {
   var game = close_game()
   game.aim = :pixel(above)
-  game.wait(4)
+  pass(edit game, 4.0)
   game
 }
 
 test "a click at a dead end brings the needle from the rind, and it opens the wall as it lands" {
   var game = at_top_of_heart()
   game.handle(:click(above))
-  game.wait(1)
+  pass(edit game, 1.0)
   [needle] = game.needles else panic("there's one needle")
   expect needle.entry.length().is_near(1310.0, 0.01) and needle.entry.y < -1200.0
   expect needle.tip == game.breath.at and needle.unseals == 1
   expect game.cheese.wander.open_chambers.size == 1 and game.light_in(1) == 0.0
-  game.wait(3)
+  pass(edit game, 3.0)
   expect game.cheese.wander.spot().chamber == 1
   expect [0, 1, 2].map(chamber => game.light_in(u8(chamber))) == [1.0, 1.0, 0.0]
   expect needle.depth(needle.lands_at) == 1.0 and needle.depth(game.seconds) == 0.0
@@ -141,7 +130,7 @@ test "a click at a dead end brings the needle from the rind, and it opens the wa
 test "clicking again, turning away or pulling back doesn't upset a needle that's on its way" {
   var game = at_top_of_heart()
   game.handle(:pierce)
-  game.wait(1)
+  pass(edit game, 1.0)
   game.handle(
     each(
       Request.click(above),
@@ -150,7 +139,7 @@ test "clicking again, turning away or pulling back doesn't upset a needle that's
       Request.aim(:place(vec2(0.0, 0.0))),
     )
   )
-  game.wait(2)
+  pass(edit game, 2.0)
   expect game.needles.size == 1 and game.cheese.wander.open_chambers.has(1)
 }
 
@@ -158,24 +147,24 @@ test "a click away from any dead end pierces nothing" {
   var game = close_game()
   game.handle(:click(vec2(640.0, 300.0)))
   game.handle(:pierce)
-  game.wait(4)
+  pass(edit game, 4.0)
   expect game.needles.is_empty()
 }
 
 test "at a dead end any click pierces, but not a tap that draws the breath back" {
   var game = at_top_of_heart()
   game.handle(:tap(vec2(640.0, 600.0)))
-  game.wait(4)
+  pass(edit game, 4.0)
   expect game.needles.is_empty()
   game.handle(:click(vec2(640.0, 600.0)))
-  game.wait(1)
+  pass(edit game, 1.0)
   expect game.needles.size == 1
 }
 
 test "a click on a dead end that's further off sends the breath to pierce it" {
   var game = close_game()
   game.handle(:click(above))
-  game.wait(5)
+  pass(edit game, 5.0)
   expect game.cheese.wander.open_chambers.has(1)
 }
 
@@ -189,36 +178,12 @@ test "however the window was pulled back, pressing the cave twice only drifts in
   game.handle(press)
   game.advance(each(0.0, 0.25, 0.5), _ => {})
   game.handle(press)
-  game.wait(1)
+  pass(edit game, 1.0)
   expect game.camera.is_close() and game.needles.is_empty()
 
   // The view needn't have come to rest for a press to count.
   game.handle(:click(pixel))
   expect game.errand is :going_to_pierce(_)
-}
-
-// The ticket's walk. It ends pulled back, with the breath at the top of the second chamber.
-pub fn after_the_walk() -> Game {
-  var game = after_first_walk(7)
-  game.handle(:aim(:heading(vec2(0.0, -1.0))))
-  game.wait(5)
-  game.handle(:aim(:nowhere))
-  game.handle(:switch_view)
-  game.wait(3)
-  game
-}
-
-// These two send all that the controls do.
-pub fn click(edit game: Game, pixel: Point) {
-  game.handle(:aim(:pixel(pixel)))
-  game.handle(:click(pixel))
-}
-
-pub fn tap(edit game: Game, pixel: Point) {
-  game.handle(:aim(:finger(pixel)))
-  game.advance(0.1, _ => {})
-  game.handle(:let_go)
-  game.handle(:tap(pixel))
 }
 
 const cave: Point = vec2(100.0, 400.0)
@@ -229,7 +194,8 @@ type WayIn = click(Point) | tap(Point) | double_tap(Point) | key | scroll
 
 test "drifting back in leaves the breath where it was, until the mouse is really moved" {
   set_time_limit(2m)
-  var game = after_the_walk()
+  var game = at_second_dead_end()
+  pull_back(edit game)
   before = copy game.cheese.wander
   game.handle(:aim(:pixel(below)))
   var mouse = below
@@ -255,12 +221,12 @@ test "drifting back in leaves the breath where it was, until the mouse is really
     :scroll => game.handle(:zoom(5.0))
   }
 
-  game.wait(3)
+  pass(edit game, 3.0)
   game.handle(:aim(:pixel(mouse + vec2(2.0, 2.0))))
-  game.wait(3)
+  pass(edit game, 3.0)
   expect game.camera.distance == 0.0 and game.cheese.wander == before and game.needles.size == 1
   game.handle(:aim(:pixel(screen_middle + vec2(0.0, 200.0))))
-  game.wait(1)
+  pass(edit game, 1.0)
   expect game.breath.at.y > before.spot().at.y + 50.0
 }
 
@@ -273,12 +239,12 @@ test "an aim from before the pull back doesn't draw the breath on afterward, unl
     (Aim.heading(vec2(0.0, -1.0)), true),
   )
   game.handle(:aim(aim))
-  game.wait(1)
+  pass(edit game, 1.0)
   game.handle(:switch_view)
-  game.wait(2)
+  pass(edit game, 2.0)
   rest = game.breath.at
   game.handle(:switch_view)
-  game.wait(3)
+  pass(edit game, 3.0)
   expect (game.breath.at != rest) == is_held
 }
 
@@ -296,17 +262,6 @@ fn random_request(edit rng: Rng) -> Request {
   }
 }
 
-// The breath is on its spot, or on the line from there to one that a crack or a bore leads to.
-pub fn expect_on_its_way(game: Game) {
-  wander = game.cheese.wander
-  (from, to) = (wander.spot().at, wander.place_of(game.breath.next else wander.at))
-  expect (distance(from, game.breath.at) + distance(game.breath.at, to)).is_near(
-    distance(from, to),
-    1e-6,
-  )
-  if game.breath.next is some(next) { expect wander.can_pass(wander.at, next) }
-}
-
 test "whatever is asked, the breath never leaps, and each needle makes one bore" {
   set_time_limit(5m)
   number = each(3, 4)
@@ -315,9 +270,8 @@ test "whatever is asked, the breath never leaps, and each needle makes one bore"
     before = game.breath.at
     if rng.chance(0.3) { game.handle(random_request(edit rng)) }
     may_rush = game.journey is not none or game.destination is not none
-    game.advance(0.1, _ => {})
+    pass(edit game, 0.1)
     expect may_rush or distance(before, game.breath.at) <= 15.001
-    expect_on_its_way(game)
     landed = game.needles.count(needle => needle.lands_at <= game.seconds)
     expect game.cheese.wander.bores.size == landed
   }
@@ -331,7 +285,7 @@ test "whatever is asked and then left alone, the breath comes to rest" {
   var game = close_game(number), rng = random.new(number)
   for _ in 0..100 {
     game.handle(random_request(edit rng))
-    game.wait(30, frame_rate: 4)
+    pass(edit game, 30.0, frame_rate: 4.0)
     expect game.breath.next is none and game.errand is :drifting
   }
 
@@ -346,39 +300,28 @@ test "whatever brought the breath to rest, no run of zooms moves it" {
     pixel = vec2(1280.0 * rng.float(), 800.0 * rng.float())
     game.handle(:aim(if round % 3 == 0 { :pixel(pixel) } else { :finger(pixel) }))
     if round % 3 == 1 { game.handle(:let_go) }
-    game.wait(20, frame_rate: 4)
+    pass(edit game, 20.0, frame_rate: 4.0)
     rest = game.breath.at
     for _ in 0..=rng.below(8) {
       game.handle(:zoom(0.4 + rng.float()))
       game.advance(0.25 * rng.float(), _ => {})
-      if rng.chance(0.5) { game.wait(1, frame_rate: 4) }
+      if rng.chance(0.5) { pass(edit game, 1.0, frame_rate: 4.0) }
       expect game.breath.at == rest
     }
 
     game.handle(:zoom(100.0))
-    game.wait(3, frame_rate: 4)
+    pass(edit game, 3.0, frame_rate: 4.0)
     expect game.breath.at == rest
   }
 
   expect game.cheese.wander.visited.size > 100
 }
 
-// The ticket's first walk.
-pub fn after_first_walk(number: WheelNumber) -> Game {
-  var game = close_game(number)
-  game.handle(:aim(:heading(vec2(0.0, -1.0))))
-  game.wait(5)
-  game.handle(:aim(:nowhere))
-  game.handle(:pierce)
-  game.wait(5)
-  game
-}
-
 test "a game resumes pulled back, and a minute later is just as if the breath had rested" {
   set_time_limit(5m)
-  var game = after_first_walk(7)
+  var game = after_first_piercing()
   game.handle(:aim(:place(game.wheel.chambers[1].hollow.at)))
-  game.wait(13)
+  pass(edit game, 13.0)
   expect game.cheese.wander.spot().is_in_hollow and game.cheese.wander.spot().chamber == 1
 
   var back = Game.resumed(7, game.cheese.diary.marks, game.screen) else panic("it's a real walk")
@@ -388,19 +331,10 @@ test "a game resumes pulled back, and a minute later is just as if the breath ha
   expect back.needles == [Needle { ..game.needles[0], unseals: none, lands_at: -60.0 }]
 
   end = game.cheese.mold.now + 1200
-  while game.cheese.mold.now < end {
-    game.advance(0.01, _ => {})
-  }
-
-  for _ in 0..6001 {
-    back.advance(0.01, _ => {})
-  }
-
+  while game.cheese.mold.now < end { pass(edit game, 0.01, frame_rate: 100.0) }
+  pass(edit back, 60.01, frame_rate: 100.0)
   expect_same_cheese(back.cheese, game.cheese)
 }
-
-// Two cracks meet here at a wall of wheel 7.
-pub const false_end: Point = vec2(433.0, -818.0)
 
 fn Game.put_breath_near(edit self, place: Point, apart: F64) {
   spots = copy @wheel.maze.spots

@@ -1,10 +1,11 @@
 import random
 import vectors { vec2 }
 import ../helpers/cheeses { expect_same_cheese }
+import ../helpers/games { at_second_dead_end, click, close_game, pass, pull_back, tap }
 import ../trials/player { Player }
 import ../wheel/shapes { polar }
 import ../wheel/wheel { WheelNumber }
-import ./game { Game, after_the_walk, click, close_game, expect_on_its_way, tap }
+import ./game { Game }
 import ./status { status_of }
 
 // These are on the distant window of wheel 7.
@@ -12,20 +13,8 @@ const heart: Point = vec2(640.0, 363.0)
 const second_hollow: Point = vec2(640.0, 220.0)
 const dead_end: Point = vec2(638.0, 180.0)
 
-fn pass(edit game: Game, seconds: F64, frame_rate: F64 = 10.0) {
-  for _ in 0..(seconds * frame_rate).round().to_int_clamped(0, 10_000) {
-    game.advance(1.0 / frame_rate, _ => {})
-    expect_on_its_way(game)
-  }
-}
-
 fn press(edit game: Game, pixel: Point, by_finger: Bool) {
   if by_finger { tap(edit game, pixel) } else { click(edit game, pixel) }
-}
-
-fn pull_back(edit game: Game) {
-  game.handle(:switch_view)
-  pass(edit game, 3.0)
 }
 
 fn has_arrived(game: Game) -> Bool {
@@ -37,7 +26,8 @@ fn is_in_hollow_of(game: Game, chamber: u8) -> Bool {
 }
 
 test "a click on the heart goes there, and the breath waits until the mouse is really moved" {
-  var game = after_the_walk()
+  var game = at_second_dead_end()
+  pull_back(edit game)
 
   // After a reload, a click may be the first that's heard of the mouse.
   if each(true, false) { click(edit game, heart) } else { game.handle(:click(heart)) }
@@ -52,7 +42,8 @@ test "a click on the heart goes there, and the breath waits until the mouse is r
 }
 
 test "a mouse that was moved on the way, or a key or a finger that was let go, doesn't steer" {
-  var game = after_the_walk()
+  var game = at_second_dead_end()
+  pull_back(edit game)
   click(edit game, heart)
   pass(edit game, each(0.5, 1.7))
   match each(0..3) {
@@ -66,7 +57,8 @@ test "a mouse that was moved on the way, or a key or a finger that was let go, d
 }
 
 test "a new key or touch steers from the journey's end, even if it went down on the way" {
-  var game = after_the_walk()
+  var game = at_second_dead_end()
+  pull_back(edit game)
   tap(edit game, heart)
   early = each(0.5, 3.0)
   pass(edit game, early)
@@ -79,7 +71,8 @@ test "a new key or touch steers from the journey's end, even if it went down on 
 
 test "a double press on a glint goes to the first place, and only offers the needle" {
   set_time_limit(2m)
-  var game = after_the_walk()
+  var game = at_second_dead_end()
+  pull_back(edit game)
   end = game.cheese.wander.at
   click(edit game, heart)
   pass(edit game, 3.0)
@@ -153,7 +146,8 @@ test "from the very top to the very bottom takes under three seconds, and the vi
 }
 
 test "a piercing is finished first, and the place may be in the chamber that it opens" {
-  var game = after_the_walk()
+  var game = at_second_dead_end()
+  pull_back(edit game)
   wander = game.cheese.wander
   third = wander.maze.spots[wander.spot().beyond else panic("it's a dead end")].chamber
   (end, hollow) = (game.breath.at, game.frame().to_screen(game.wheel.chambers[third].hollow.at))
@@ -173,7 +167,8 @@ test "a piercing is finished first, and the place may be in the chamber that it 
 }
 
 test "while the needle comes, a later press takes the first's place, and drifting in calls it off" {
-  var game = after_the_walk()
+  var game = at_second_dead_end()
+  pull_back(edit game)
   end = game.cheese.wander.at
   game.handle(:pierce)
   click(edit game, heart)
@@ -186,7 +181,8 @@ test "while the needle comes, a later press takes the first's place, and driftin
 }
 
 test "on the way the needle can't be called, and pulling back stops the breath" {
-  var game = after_the_walk()
+  var game = at_second_dead_end()
+  pull_back(edit game)
   click(edit game, heart)
   game.advance(0.0, _ => {})
   game.handle(:pierce)
@@ -222,7 +218,8 @@ test "a press on the welcome only drifts in" {
 }
 
 test "a press that was made while a wander was being fetched only drifts in, and its needle comes" {
-  saved = after_the_walk()
+  var saved = at_second_dead_end()
+  pull_back(edit saved)
   var game = Game.resumed(7, saved.cheese.diary.marks, saved.screen) else panic("it's a real walk")
   click(edit game, heart)
   game.handle(:pierce)

@@ -1,13 +1,10 @@
 import vectors { vec2 }
+import ../helpers/games { close_game, pass }
 import ../rules/maze { way_to }
-import ./game { Aim, close_game }
+import ./game { Aim }
 
 fn hint_after(edit game: Game, seconds: F64) -> Hint {
-  end = game.seconds + seconds
-  while game.seconds < end {
-    game.advance(0.25, _ => {})
-  }
-
+  pass(edit game, seconds, frame_rate: 4.0)
   status_of(game).hint
 }
 
