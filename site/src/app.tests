@@ -5,7 +5,8 @@ with test_tabs
 
 test "blue wakes beside the crack that the breath takes, and not beside another" {
   set_time_limit(2m)
-  tab = drift_in()
+  tab = open_wheel()
+  drift_in(tab)
   expect is_curd(tab.color_at(canvas, 662.0, 215.0))
   tab.point_at(canvas, 640.0, 100.0)
   wait(5s)
@@ -15,7 +16,8 @@ test "blue wakes beside the crack that the breath takes, and not beside another"
 
 test "a click at a dead end lights the chamber beyond, and no other" {
   set_time_limit(2m)
-  tab = drift_in()
+  tab = open_wheel()
+  drift_in(tab)
   tab.point_at(canvas, 640.0, 100.0)
   wait(4s)
   expect tab.texts(css("header p")) == ["Wheel 1 · 1 of 37 chambers open"]
@@ -46,7 +48,8 @@ test "an address that names no wheel still opens one" {
 
 test "lingering in a hollow fills it with pale tufts" {
   set_time_limit(2m)
-  tab = drift_in()
+  tab = open_wheel()
+  drift_in(tab)
   chord = List.filled_by(40, i => 600.0 + 2.0 * F64(i))
   expect not chord.any(x => tab.color_at(canvas, x, 452.0).b > 170)
   wait(9s)
@@ -55,7 +58,8 @@ test "lingering in a hollow fills it with pale tufts" {
 
 test "the page asks before a reload loses a wander in the first chamber that it can't save" {
   set_time_limit(2m)
-  tab = drift_in()
+  tab = open_wheel()
+  drift_in(tab)
   tab.set_storage_full(true)
   tab.point_at(canvas, 640.0, 100.0)
   wait(4s)

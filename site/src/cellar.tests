@@ -2,8 +2,8 @@ import test_tabs { BrowserTab, becomes_true, css, wait }
 import ./helpers/cellar { fill_cellar, no_place, open_cellar, throw_away }
 import ./helpers/saves { stepless_save, without_piercings }
 import ./helpers/visit {
-  canvas, heading, hold_up, is_sea_green, notice, open_wheel, reload, stored, take_first_walk,
-  visit_wheel,
+  canvas, drift_in, heading, hold_up, is_sea_green, notice, open_wheel, reload, stored,
+  take_first_walk, visit_wheel,
 }
 import ./keeping/save { Save }
 
@@ -108,8 +108,7 @@ test "a wander that isn't being kept is only left for one in the cellar once tha
   set_time_limit(5m)
   tab = open_wheel(7)
   fill_cellar(tab)
-  tab.click("Drift in")
-  wait(2s)
+  drift_in(tab)
   hold_up(tab, 1s)
   for answer in ["Stay in this one", "Leave it"] {
     expect tab.address() == "/?wheel=7" and notice(tab) == no_place
@@ -146,8 +145,7 @@ test "a spoiled save is listed as that and left alone, until it's thrown away" {
 
   visit_wheel(tab, 7)
   expect notice(tab) == spoiled
-  tab.click("Drift in")
-  wait(2s)
+  drift_in(tab)
   hold_up(tab, 4s)
   open_cellar(tab)
   expect listed(tab) == ["Wheel 1 2 of 37 open", "Wheel 7 Spoiled"]

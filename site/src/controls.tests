@@ -5,7 +5,8 @@ with test_tabs
 
 test "a held key moves the breath until it's let go" {
   set_time_limit(2m)
-  tab = drift_in()
+  tab = open_wheel()
+  drift_in(tab)
   expect is_breath(tab.color_at(canvas, 640.0, 400.0))
   tab.key_down("up")
   wait(500ms)
@@ -16,7 +17,8 @@ test "a held key moves the breath until it's let go" {
 
 test "a tap sends the breath to that place, and an interrupted touch stops it" {
   set_time_limit(2m)
-  tab = drift_in()
+  tab = open_wheel()
+  drift_in(tab)
   tab.finger_down(canvas, 640.0, 700.0)
   tab.cancel_touch()
   wait(2s)
@@ -31,7 +33,8 @@ test "a tap sends the breath to that place, and an interrupted touch stops it" {
 
 test "a pinch pulls back without moving the breath, and the wheel goes in again" {
   set_time_limit(2m)
-  tab = drift_in()
+  tab = open_wheel()
+  drift_in(tab)
   tab.finger_down(canvas, 640.0, 400.0)
   tab.finger_down(canvas, 1240.0, 400.0, finger: 2)
   tab.finger_move(canvas, 740.0, 400.0, finger: 2)
@@ -46,7 +49,8 @@ test "a pinch pulls back without moving the breath, and the wheel goes in again"
 
 test "the breath stops when the pointer leaves for a button" {
   set_time_limit(2m)
-  tab = drift_in()
+  tab = open_wheel()
+  drift_in(tab)
   tab.point_at(canvas, 1100.0, 100.0)
   tab.hover("Pull back")
   wait(4s)
@@ -55,7 +59,8 @@ test "the breath stops when the pointer leaves for a button" {
 
 test "lifting a finger that was held to drift doesn't pierce, and a tap then does" {
   set_time_limit(2m)
-  tab = drift_in()
+  tab = open_wheel()
+  drift_in(tab)
   tab.finger_down(canvas, 640.0, 100.0)
   wait(5s)
   tab.finger_up()

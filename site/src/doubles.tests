@@ -6,7 +6,7 @@ import vectors { vec2 }
 import ./helpers/cellar { fill_cellar }
 import ./helpers/saves { stepless_save }
 import ./helpers/visit {
-  canvas, heading, hint, hold_up, open_wheel, pull_back, steps_in, take_first_walk,
+  after_the_walk, canvas, drift_in, heading, hint, open_wheel, pull_back, steps_in, take_first_walk,
 }
 import ./rules/grid { Point }
 import ./wheel/shapes { polar }
@@ -14,15 +14,6 @@ import ./wheel/shapes { polar }
 with test_tabs
 
 const picture = css(".cellar .arch")
-
-// It leaves the breath at a dead end, where any click on the close view would call the needle.
-fn after_the_walk(width: Int = 1280, height: Int = 800) -> BrowserTab {
-  tab = open_wheel(7)
-  tab.resize(width, height)
-  take_first_walk(tab)
-  hold_up(tab, 5s)
-  tab
-}
 
 fn open_by(tab: BrowserTab, key: Str) {
   tab.press(key)
@@ -188,8 +179,7 @@ test "a second press still counts if it's somewhere else, or over half a second 
 test "both of two quick presses on the close view count" {
   set_time_limit(5m)
   tab = open_wheel(7)
-  tab.press("z")
-  wait(2s)
+  drift_in(tab, by_key: true)
 
   // The second press is a finger that stays down, which draws the breath further than a tap would.
   press_at(tab, vec2(640.0, 300.0), by_finger: true)

@@ -3,8 +3,8 @@ import test_tabs { BrowserTab, css, wait }
 import vectors { vec2 }
 import ./helpers/saves { finished_save }
 import ./helpers/visit {
-  breath_in, canvas, click_at, heading, hint, hold_up, is_breath, open_wheel, pull_back, reload,
-  stored, take_first_walk, tap_at, visit_wheel,
+  after_the_walk, breath_in, canvas, click_at, drift_in, heading, hint, hold_up, is_breath,
+  open_wheel, pull_back, reload, stored, tap_at, visit_wheel,
 }
 import ./play/camera { Camera }
 import ./rules/grid { Point }
@@ -16,14 +16,6 @@ const heart: Point = vec2(0.0, 0.0)
 const second_hollow: Point = vec2(0.0, -570.0)
 const dead_end: Point = vec2(-8.0, -730.0)
 
-fn after_the_walk() -> BrowserTab {
-  tab = open_wheel(7)
-  take_first_walk(tab)
-  hold_up(tab, 5s)
-  pull_back(tab)
-  tab
-}
-
 fn expect_close_at(tab: BrowserTab, place: Point, open_count: Int = 2) {
   expect distance(breath_in(tab), place) < 10.0 and tab.is_visible("Pull back")
   expect heading(tab) == "Wheel 7 · {open_count} of 37 chambers open"
@@ -32,6 +24,7 @@ fn expect_close_at(tab: BrowserTab, place: Point, open_count: Int = 2) {
 test "a click on the heart goes there, and only a real move of the mouse draws the breath on" {
   set_time_limit(5m)
   tab = after_the_walk()
+  pull_back(tab)
   expect hint(tab) == "Click or tap a place in the window to go there."
   click_at(tab, 640.0, 363.0)
   wait(3s)
@@ -48,6 +41,7 @@ test "a click on the heart goes there, and only a real move of the mouse draws t
 test "a hollow that has been gone to blooms, and is where the breath is after a reload" {
   set_time_limit(5m)
   tab = after_the_walk()
+  pull_back(tab)
   click_at(tab, 640.0, 220.0)
   wait(2250ms)
   expect_close_at(tab, second_hollow)
@@ -57,8 +51,7 @@ test "a hollow that has been gone to blooms, and is where the breath is after a 
   expect chord.count(x => tab.color_at(canvas, x, 432.0).b > 170) > tufts + 2
   reload(tab)
   wait(1s)
-  tab.press("z")
-  wait(2s)
+  drift_in(tab, by_key: true)
   expect_close_at(tab, second_hollow)
   expect is_breath(tab.color_at(canvas, 640.0, 400.0))
 }
@@ -66,6 +59,7 @@ test "a hollow that has been gone to blooms, and is where the breath is after a 
 test "a double click or tap on a glint goes there, and the needle only comes when it's called" {
   set_time_limit(5m)
   tab = after_the_walk()
+  pull_back(tab)
   click_at(tab, 640.0, 363.0)
   wait(3s)
   pull_back(tab)
@@ -87,6 +81,7 @@ test "a double click or tap on a glint goes there, and the needle only comes whe
 test "the cave, the rind, the button, the keys and a scroll all drift in to where the breath is" {
   set_time_limit(10m)
   tab = after_the_walk()
+  pull_back(tab)
   for way in 0..7 {
     // The mouse is left lying where it would draw the breath back down the crack.
     tab.point_at(canvas, 640.0, 600.0)
@@ -110,6 +105,7 @@ test "the cave, the rind, the button, the keys and a scroll all drift in to wher
 test "on a phone, a pinch over a hollow leaves the breath where it is, and a tap goes there" {
   set_time_limit(5m)
   tab = after_the_walk()
+  pull_back(tab)
   tab.resize(390, 800)
   wait(250ms)
   hollow = Camera {}.frame(vec2(390.0, 800.0)).to_screen(heart)
@@ -155,6 +151,7 @@ test "in a finished wheel, the very bottom is under three seconds from the very 
 test "keys that were down before the press don't steer after it, and a new one does" {
   set_time_limit(5m)
   tab = after_the_walk()
+  pull_back(tab)
   for key in ["left", "up"] { tab.key_down(key) }
   click_at(tab, 640.0, 363.0)
   wait(3s)
@@ -170,6 +167,7 @@ test "keys that were down before the press don't steer after it, and a new one d
 test "a tab that has stopped goes nowhere" {
   set_time_limit(5m)
   tab = after_the_walk()
+  pull_back(tab)
   other = open_wheel(7)
   expect tab.is_visible("This wander has stopped")
   other.close()

@@ -2,8 +2,8 @@ import test_tabs { BrowserTab, css, wait }
 import ./helpers/saves { save_at }
 import ./helpers/twin { Twin }
 import ./helpers/visit {
-  blank_tab, canvas, click_at, heading, hint, hold_up, is_breath, notice, open_wheel, pierce_above,
-  reload, stored, take_first_walk, visit_wheel,
+  blank_tab, canvas, click_at, drift_in, heading, hint, hold_up, is_breath, notice, open_wheel,
+  pierce_above, reload, stored, take_first_walk, visit_wheel,
 }
 import ./play/game { pull_back_at_once }
 import ./rules/diary { Move, moves_in }
@@ -81,8 +81,7 @@ test "nothing is saved before the first step, and no step is lost by a reload or
 test "a needle that was on its way at a reload still lands" {
   set_time_limit(5m)
   tab = open_wheel(7)
-  tab.click("Drift in")
-  wait(2s)
+  drift_in(tab)
   hold_up(tab, 5s)
   tab.press("p")
   wait(500ms)
@@ -153,8 +152,7 @@ test "a wander is the latest even if another was saved by a clock that was far a
   tab = open_wheel(2)
   tab.store(:unsent, "cellar/1", Save { ..save_at(9_000_000_000_000), marks: [] }.text())
   visit_wheel(tab, 7)
-  tab.click("Drift in")
-  wait(2s)
+  drift_in(tab)
   hold_up(tab, 1s)
   tab.visit("/")
   expect tab.address() == "/?wheel=7"

@@ -1,20 +1,13 @@
 // Changing how near you look never moves a resting breath. These are all on wheel 7.
 import random { Rng }
 import test_tabs { BrowserTab, wait }
-import ./helpers/visit { breath_in, canvas, hold_up, open_wheel, saved_steps, steps_in }
+import ./helpers/visit { breath_in, canvas, drift_in, hold_up, open_wheel, saved_steps, steps_in }
 
 with test_tabs
 
-fn close_tab(width: Int = 1280, height: Int = 800) -> BrowserTab {
-  tab = open_wheel(7)
-  tab.resize(width, height)
-  tab.press("z")
-  wait(2s)
-  tab
-}
-
 fn resting_under_mouse() -> BrowserTab {
-  tab = close_tab()
+  tab = open_wheel(7)
+  drift_in(tab, by_key: true)
   tab.point_at(canvas, 640.0, 500.0)
   wait(6s)
   tab
@@ -50,7 +43,9 @@ test "after one step back, the mouse steers once it has really been moved" {
 
 test "a pinch whose fingers land a tenth of a second apart leaves the cellar empty" {
   set_time_limit(5m)
-  tab = close_tab(390, 800)
+  tab = open_wheel(7)
+  tab.resize(390, 800)
+  drift_in(tab, by_key: true)
   tab.finger_down(canvas, 195.0, 250.0)
   wait(100ms)
   tab.finger_down(canvas, 195.0, 550.0, finger: 2)
@@ -64,7 +59,9 @@ test "a pinch whose fingers land a tenth of a second apart leaves the cellar emp
 
 test "a finger that's held alone for a second draws the breath toward it" {
   set_time_limit(5m)
-  tab = close_tab(390, 800)
+  tab = open_wheel(7)
+  tab.resize(390, 800)
+  drift_in(tab, by_key: true)
   tab.finger_down(canvas, 195.0, 250.0)
   wait(1s)
   expect breath_in(tab).y < -20.0
@@ -86,7 +83,9 @@ fn pinch(tab: BrowserTab, edit rng: Rng) {
 
 test "no mix of keys, scrolls, pinches and nudges of the mouse moves a resting breath" {
   set_time_limit(10m)
-  tab = close_tab(700, 400)
+  tab = open_wheel(7)
+  tab.resize(700, 400)
+  drift_in(tab, by_key: true)
   tab.point_at(canvas, 350.0, 250.0)
 
   // After a key has steered, the game has no aim from the mouse to tell it where that lies.

@@ -57,7 +57,8 @@ fn expect_to_show(tab: BrowserTab, model: Game) {
 
 test "the close view and the distant window both show cobalt just where the mold has ripened" {
   set_time_limit(8m)
-  tab = drift_in()
+  tab = open_wheel()
+  drift_in(tab)
   var model = model_after_drifting_in()
   wait_with(edit model, 4)
 
@@ -91,7 +92,8 @@ fn color_on(tab: BrowserTab, model: Game, place: Point) -> TestColor {
 
 test "a glint marks a dead end, where a steel needle comes, and leaves light and a bore" {
   set_time_limit(5m)
-  tab = drift_in()
+  tab = open_wheel()
+  drift_in(tab)
   var model = model_after_drifting_in()
   spots = copy model.wheel.maze.spots
   end = spots.filter(spot => spot.chamber == 0).min_by(spot => spot.at.y) else panic("no spots")
@@ -136,7 +138,8 @@ test "the nearest glint flares for a moment when a press at two cracks' meeting 
 
 test "pulled back, the hint is clear of the window, its light on the floor, and the buttons" {
   set_time_limit(2m)
-  tab = drift_in()
+  tab = open_wheel()
+  drift_in(tab)
   tab.press("z")
   wait(2s)
   for (width, height) in [(1280, 800), (1920, 1080), (1024, 768), (800, 390), (390, 800)] {

@@ -3,7 +3,8 @@ import test_tabs { BrowserTab, css, wait }
 import ./helpers/cellar { fill_cellar, no_place, open_cellar, throw_away }
 import ./helpers/saves { stepless_save }
 import ./helpers/visit {
-  canvas, heading, hold_up, notice, open_wheel, pierce_above, reload, stored, take_first_walk,
+  canvas, drift_in, heading, hold_up, notice, open_wheel, pierce_above, reload, stored,
+  take_first_walk,
 }
 
 with test_tabs
@@ -17,12 +18,6 @@ fn open_small(wheel: Int) -> BrowserTab {
   tab = open_wheel(wheel)
   tab.resize(640, 400)
   tab
-}
-
-fn set_off(tab: BrowserTab) {
-  tab.click("Drift in")
-  wait(2s)
-  hold_up(tab, 1s)
 }
 
 test "the tab that opened a wheel last has it, and the other can take it back" {
@@ -56,7 +51,8 @@ test "it does so even while nothing can be saved" {
   set_time_limit(5m)
   first = open_small(7)
   first.set_storage_full(true)
-  set_off(first)
+  drift_in(first)
+  hold_up(first, 1s)
   second = open_small(7)
   first.set_storage_full(false)
   wait(4s)
@@ -73,8 +69,7 @@ test "tabs on different wheels wander at once, and one never brings back what th
 
   wait(6s)
   for tab in [first, second] { expect why_stopped(tab) == "" and notice(tab) == "" }
-  second.press("c")
-  wait(500ms)
+  open_cellar(second)
   expect second.count(css(".cellar li")) == 2
   second.click("Throw away wheel 7")
   second.click("Throw it away")
@@ -88,7 +83,8 @@ test "tabs on different wheels wander at once, and one never brings back what th
 test "a tab that has heard nothing still won't save over a newer wander, or one that has gone" {
   set_time_limit(5m)
   tab = open_small(7)
-  set_off(tab)
+  drift_in(tab)
+  hold_up(tab, 1s)
   wait(3s)
   newer: Text? = each(none, some(stepless_save().text()))
   tab.store(:unsent, "cellar/7", newer, is_heard: false)
@@ -115,7 +111,11 @@ test "a freed place goes to the wander in the window that freed it, and the next
   set_time_limit(10m)
   (first, second) = (open_small(7), open_small(8))
   fill_cellar(first)
-  for tab in [first, second] { set_off(tab) }
+  for tab in [first, second] {
+    drift_in(tab)
+    hold_up(tab, 1s)
+  }
+
   open_cellar(first)
   throw_away(first, 101)
   wait(10s)

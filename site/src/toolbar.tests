@@ -5,7 +5,8 @@ with test_tabs
 
 test "a picture of the window can be kept" {
   set_time_limit(2m)
-  tab = drift_in()
+  tab = open_wheel()
+  drift_in(tab)
   tab.click("Keep a picture")
   expect becomes_true(10s, () => not tab.downloads().is_empty())
   [picture] = tab.downloads() else panic("there's one picture")
@@ -78,7 +79,8 @@ test "Space pierces after scrolling in, and after any of the buttons" {
 
 test "the keys can stop the view partway out, as a scroll or a pinch can" {
   set_time_limit(2m)
-  tab = drift_in()
+  tab = open_wheel()
+  drift_in(tab)
 
   // This is the heart's lit glass from up close, and a sealed chamber's from further off.
   expect tab.color_at(canvas, 900.0, 440.0).r > 215

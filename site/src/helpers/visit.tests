@@ -36,22 +36,38 @@ pub fn hold_up(tab: BrowserTab, time: Duration) {
   tab.key_up("up")
 }
 
-// On wheels 1 and 7 this opens a second chamber, and after that a third.
-pub fn take_first_walk(tab: BrowserTab) {
-  tab.click("Drift in")
+// By the key, the page hears nothing of the mouse.
+pub fn drift_in(tab: BrowserTab, by_key: Bool = false) {
+  if by_key { tab.press("z") } else { tab.click("Drift in") }
   wait(2s)
-  pierce_above(tab)
 }
 
+pub fn pull_back(tab: BrowserTab) {
+  tab.press("z")
+  wait(3s)
+}
+
+// On wheels 1 and 7 this opens a second chamber, and after that a third.
 pub fn pierce_above(tab: BrowserTab) {
   hold_up(tab, 5s)
   tab.press("p")
   wait(5s)
 }
 
-pub fn pull_back(tab: BrowserTab) {
-  tab.press("z")
-  wait(3s)
+pub fn take_first_walk(tab: BrowserTab) {
+  drift_in(tab)
+  pierce_above(tab)
+}
+
+// Wheel 7 up close, with two chambers open. The breath is at the dead end at the top of the second,
+// where any click would call the needle.
+pub fn after_the_walk(width: Int = 1280, height: Int = 800, by_key: Bool = false) -> BrowserTab {
+  tab = open_wheel(7)
+  tab.resize(width, height)
+  drift_in(tab, by_key: by_key)
+  pierce_above(tab)
+  hold_up(tab, 5s)
+  tab
 }
 
 pub fn hint(tab: BrowserTab) -> Text { tab.texts(css(".hint")).join("") }
@@ -77,13 +93,6 @@ pub fn steps_in(tab: BrowserTab) -> List<Int> {
 
 pub fn breath_in(tab: BrowserTab) -> Point {
   Wheel(7).maze.spots[steps_in(tab).last() else panic("no step has been saved")].at
-}
-
-pub fn drift_in() -> BrowserTab {
-  tab = open_wheel()
-  tab.click("Drift in")
-  wait(2s)
-  tab
 }
 
 pub fn click_at(tab: BrowserTab, x: F64, y: F64) {
