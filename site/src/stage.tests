@@ -1,76 +1,56 @@
-import test_tabs { BrowserTab, TestColor, css, wait }
+import test_tabs { TestColor, css, wait }
 import ./helpers/games { false_end }
 import ./helpers/twin { Twin }
-import ./helpers/visit { canvas, drift_in, is_curd, open_wheel }
+import ./helpers/visit { canvas, drift_in, is_cobalt, is_curd, open_wheel }
 import ./play/camera { Camera }
 import ./rules/grid { cell_at }
-import ./wheel/shapes { distance, polar }
+import ./wheel/shapes { distance, origin, polar }
 
 with test_tabs
 
-// A second game, which says what the page should show.
-fn model_after_drifting_in() -> Game {
-  var model = Game(1, vec2(1280.0, 800.0))
-  model.handle(:switch_view)
-  for _ in 0..10 {
-    model.advance(0.25, _ => {})
-  }
-
-  model
-}
-
-fn wait_with(edit model: Game, seconds: Int) {
-  wait(1s * seconds)
-  for _ in 0..4 * seconds {
-    model.advance(0.25, _ => {})
-  }
-}
-
 // Places on the heart's glass that are well inside the blue, or else well clear of it.
-fn places(model: Game, are_blue: Bool) -> List<Point> {
+fn places(game: Game, are_blue: Bool) -> List<Point> {
   lattice = List.filled_by(29 * 19, i => vec2(F64(i % 29 - 14), F64(i / 29 - 16)) * 16.0)
   lattice.filter(place => {
     around = List.filled_by(8, i => place + polar(7.0, F64(i) * 0.785)) + [place]
-    vigors = around.map(point => model.cheese.mold.vigor[cell_at(point)])
+    vigors = around.map(point => game.cheese.mold.vigor[cell_at(point)])
     vigors.all(vigor => if are_blue { vigor > 150 } else { vigor == 0 })
-      and model.wheel.chambers[0].depth_of(place) > 36.0
-      and model.wheel.maze.spots.all(
+      and game.wheel.chambers[0].depth_of(place) > 36.0
+      and game.wheel.maze.spots.all(
         spot => distance(spot.at, place) > if spot.is_dead_end() { 60.0 } else { 18.0 }
       )
       and place.length() > 76.0
   })
 }
 
-fn expect_to_show(tab: BrowserTab, model: Game) {
+// This looks at every such place in the heart, where `Twin.compare` takes a sample.
+fn expect_heart_to_show(edit page: Twin) {
   for is_blue in [true, false] {
-    expect places(model, is_blue).size >= 10
-    for place in places(model, is_blue) {
-      pixel = model.frame().to_screen(place)
-
+    chosen = places(page.player.game, is_blue)
+    expect chosen.size >= 10
+    for place in chosen {
       // From far off, a ring is drawn round the breath.
-      if distance(pixel, model.frame().to_screen(model.breath.at)) < 30.0 { continue }
-      color = tab.color_at(canvas, pixel.x, pixel.y)
-      expect if is_blue { color.b > color.g + 40 and color.g > color.r } else { is_curd(color) }
+      game = page.player.game
+      if distance(place, game.breath.at) * game.frame().scale < 30.0 { continue }
+      color = page.color_of(place)
+      expect if is_blue { is_cobalt(color) } else { is_curd(color) }
     }
   }
 }
 
 test "the close view and the distant window both show cobalt just where the mold has ripened" {
   set_time_limit(8m)
-  tab = open_wheel()
-  drift_in(tab)
-  var model = model_after_drifting_in()
-  wait_with(edit model, 4)
+  var page = Twin(1)
+  page.player.ask(:switch_view)
+  page.player.wait(6.5)
 
-  tab.point_at(canvas, 900.0, 200.0)
-  model.handle(:aim(:pixel(vec2(900.0, 200.0))))
-  wait_with(edit model, 55)
-  expect_to_show(tab, model)
+  page.player.ask(:aim(:pixel(vec2(900.0, 200.0))))
+  page.player.wait(55.0)
+  expect_heart_to_show(edit page)
 
-  tab.press("z")
-  model.handle(:switch_view)
-  wait_with(edit model, 4)
-  expect_to_show(tab, model)
+  page.player.ask(:switch_view)
+  page.player.wait(4.0)
+  expect_heart_to_show(edit page)
 }
 
 test "on a phone, the window and the buttons fit the screen" {
@@ -85,36 +65,29 @@ test "on a phone, the window and the buttons fit the screen" {
   expect buttons.x > 0.0 and hint.x > 0.0 and not buttons.overlaps(hint)
 }
 
-fn color_on(tab: BrowserTab, model: Game, place: Point) -> TestColor {
-  pixel = model.frame().to_screen(place)
-  tab.color_at(canvas, pixel.x, pixel.y)
-}
-
 test "a glint marks a dead end, where a steel needle comes, and leaves light and a bore" {
   set_time_limit(5m)
-  tab = open_wheel()
-  drift_in(tab)
-  var model = model_after_drifting_in()
-  spots = copy model.wheel.maze.spots
+  var page = Twin(1)
+  page.player.ask(:switch_view)
+  page.player.wait(2.5)
+  spots = copy page.player.game.wheel.maze.spots
   end = spots.filter(spot => spot.chamber == 0).min_by(spot => spot.at.y) else panic("no spots")
-  expect color_on(tab, model, end.at) == TestColor { r: 255, g: 244, b: 192, a: 255 }
+  expect page.color_of(end.at) == TestColor { r: 255, g: 244, b: 192, a: 255 }
   wall = end.at.mix(spots[end.beyond else panic("it's a dead end")].at, 0.47)
 
-  tab.key_down("up")
-  model.handle(:aim(:heading(vec2(0.0, -1.0))))
-  wait_with(edit model, 5)
-  tab.key_up("up")
-  model.handle(:aim(:nowhere))
-  expect color_on(tab, model, wall).r > color_on(tab, model, wall).b + 20
+  page.player.ask(:aim(:heading(vec2(0.0, -1.0))))
+  page.player.wait(5.0)
+  page.player.ask(:keep_heading(origin))
+  expect page.color_of(wall).r > page.color_of(wall).b + 20
 
-  tab.press("p")
-  wait(1750ms)
-  steel = color_on(tab, model, wall)
+  page.player.ask(:pierce)
+  page.player.wait(1.75)
+  steel = page.color_of(wall)
   expect steel.b >= steel.r > 150
-  wait(3s)
-  lit = color_on(tab, model, wall)
-  wait(12s)
-  bore = color_on(tab, model, wall)
+  page.player.wait(3.0)
+  lit = page.color_of(wall)
+  page.player.wait(12.0)
+  bore = page.color_of(wall)
   expect bore.b > bore.r and lit.r > bore.r + 80
 }
 

@@ -3,7 +3,7 @@ import test_tabs { BrowserTab, TestColor, open_blank_tab, wait }
 import vectors { vec2 }
 import ../rules/grid { Point }
 import ../trials/player { Player, frames_a_second }
-import ../wheel/shapes { distance }
+import ../wheel/shapes { distance, origin }
 import ../wheel/wheel { WheelNumber }
 import ./likeness { Look, Sample, expect_likeness }
 import ./visit { canvas }
@@ -26,12 +26,14 @@ pub fn Twin.catch_up(edit self) {
       // An arrow key that's let go at once leaves the breath with nowhere to go.
       :ask(:aim(:nowhere)) => @tab.press("up")
       :ask(:aim(:pixel(pixel))) => @tab.point_at(canvas, pixel.x, pixel.y)
+      :ask(:aim(:heading(way))) if way == vec2(0.0, -1.0) => @tab.key_down("up")
+      :ask(:keep_heading(way)) if way == origin => @tab.key_up("up")
       :ask(:click(_)) => {
         @tab.pointer_down()
         @tab.pointer_up()
       }
       :ask(:pierce) => @tab.press("p")
-      else => panic("a twin only has a mouse")
+      else => panic("a twin only has a mouse and a few keys")
     }
   }
 }
