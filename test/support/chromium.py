@@ -61,9 +61,12 @@ class Tab:
         self.session = self.call("Target.attachToTarget", flatten=True, **target)
         self.call("Page.enable")
         self.call("Page.addScriptToEvaluateOnNewDocument", source=FRAMES + first_script)
+        self.resize(640, 400)
+
+    def resize(self, width, height):
         self.call(
             "Emulation.setDeviceMetricsOverride",
-            width=640, height=400, deviceScaleFactor=1, mobile=False,
+            width=width, height=height, deviceScaleFactor=1, mobile=False,
         )
 
     def another(self):
