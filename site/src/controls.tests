@@ -73,7 +73,7 @@ test "lifting a finger that was held to drift doesn't pierce, and a tap then doe
   expect tab.texts(css("header p")) == ["Wheel 1 · 2 of 37 chambers open"]
 }
 
-test "a double click on the distant window only drifts in" {
+test "a double click on the welcome's window only drifts in" {
   set_time_limit(2m)
   tab = open_wheel()
   click_at(tab, 640.0, 300.0)

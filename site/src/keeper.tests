@@ -55,7 +55,7 @@ test "a wander comes back as it was, after a reload or after a day, and goes on 
   expect bore.b > bore.r
 }
 
-test "nothing is saved before the first step, and no step is lost by a reload or a new wheel" {
+test "resting in a fresh wheel saves nothing, and no step is lost by a reload or a new wheel" {
   set_time_limit(5m)
   tab = open_wheel(7)
   tab.click("Drift in")

@@ -88,6 +88,20 @@ test "with every wall pierced, the keys can cross wherever there's a bore, eithe
   }
 }
 
+test "a game has stepped from the breath's first step on, even once it's back where it began" {
+  var game = close_game()
+  pass(edit game, 1.0, frame_rate: 4.0)
+  expect not game.has_stepped()
+  game.handle(:aim(each(Aim.pixel(vec2(640.0, 360.0)), Aim.heading(vec2(1.0, 0.0)))))
+  for frame in 0..24 {
+    if frame == 8 { game.handle(:aim(:place(vec2(0.0, 0.0)))) }
+    pass(edit game, 0.25, frame_rate: 4.0)
+    expect game.has_stepped() == (game.cheese.mold.air.size > 1)
+  }
+
+  expect game.cheese.wander.at == 0 and game.has_stepped()
+}
+
 test "the frame rate doesn't change the pace" {
   var game = close_game()
   game.aim = :place(vec2(0.0, -400.0))

@@ -1,7 +1,6 @@
 import vectors { vec2 }
 import ../helpers/games { close_game, pass }
 import ../rules/maze { way_to }
-import ./game { Aim }
 
 fn hint_after(edit game: Game, seconds: F64) -> Hint {
   pass(edit game, seconds, frame_rate: 4.0)
@@ -48,18 +47,4 @@ test "someone who only points and pierces can open every chamber" {
 
   expect status_of(game).open_count == chamber_count
   expect status_of(game).chamber_count == chamber_count
-}
-
-test "there's a wander to keep from the breath's first step on, and not before" {
-  var game = close_game()
-  _ = hint_after(edit game, 1.0)
-  expect not game.has_stepped()
-  game.handle(:aim(each(Aim.pixel(vec2(640.0, 360.0)), Aim.heading(vec2(1.0, 0.0)))))
-  for frame in 0..24 {
-    if frame == 8 { game.handle(:aim(:place(vec2(0.0, 0.0)))) }
-    _ = hint_after(edit game, 0.25)
-    expect game.has_stepped() == (game.cheese.mold.air.size > 1)
-  }
-
-  expect game.cheese.wander.at == 0 and game.has_stepped()
 }

@@ -1,7 +1,7 @@
 // Chooses the breath's way. While it drifts it looks only a short way ahead, so that it rounds a
 // curd by itself but leaves the wandering to the person.
 import ../rules/grid { Point }
-import ../rules/maze { retrace }
+import ../rules/maze { steps_to }
 import ../rules/wander { Wander }
 import ../wheel/shapes { distance }
 
@@ -41,21 +41,21 @@ fn survey(wander: Wander, start: Size, range: F64 = foresight) -> Survey {
 }
 
 pub fn route_to(wander: Wander, spot: Size) -> List<Size> {
-  retrace(survey(wander, wander.at, range: 2.0 * foresight).came_from, spot)
+  steps_to(survey(wander, wander.at, range: 2.0 * foresight).came_from, spot)
 }
 
 pub fn route_toward(wander: Wander, target: Point) -> List<Size> {
   found = survey(wander, wander.at)
   best = found.lengths.keys()
     .min_by(spot => distance(wander.place_of(spot), target) + reluctance * found.lengths[spot])
-  retrace(found.came_from, best else wander.at)
+  steps_to(found.came_from, best else wander.at)
 }
 
 // The shortest way, however long, to the spot that's nearest a place of all that can be reached.
 pub fn route_nearest(wander: Wander, start: Size, place: Point) -> List<Size> {
   found = survey(wander, start, range: F64.infinity())
   nearest = found.lengths.keys().min_by(spot => distance(wander.place_of(spot), place))
-  retrace(found.came_from, nearest else start)
+  steps_to(found.came_from, nearest else start)
 }
 
 // The far end of a bore that runs along a heading more nearly than any other way from here does.

@@ -81,7 +81,7 @@ pub fn way_to(spots: [Spot], start: Size, is_goal: fn(Size) -> Bool) -> List<Siz
   came_from[start] = start
   waiting.push_back(start)
   while waiting.pop_front() is some(spot) {
-    if is_goal(spot) { return retrace(came_from, spot) }
+    if is_goal(spot) { return steps_to(came_from, spot) }
     var exits = spots[spot].cracks
     if spots[spot].beyond is some(beyond) { exits.push(beyond) }
     for next in take exits {
@@ -95,7 +95,7 @@ pub fn way_to(spots: [Spot], start: Size, is_goal: fn(Size) -> Bool) -> List<Siz
 }
 
 // The steps by which a search came to `end`. Its start is the spot that came from itself.
-pub fn retrace(came_from: Map<Size, Size>, end: Size) -> List<Size> {
+pub fn steps_to(came_from: Map<Size, Size>, end: Size) -> List<Size> {
   var steps = List<Size>(), spot: Size = end
   while came_from.get(spot) is some(previous) and previous != spot {
     steps.push(spot)
