@@ -22,8 +22,8 @@ claim before session.change_wheel(_) { keeper.save returned true or dialog.confi
 claim before store.remove(_) { dialog.confirm returned true }
 claim before store.write(_, _) { Hold.try_for_place returned true }
 
-// Waiting for a turn takes a lock, which counts as storage though it stores nothing.
-claim never uses Storage.set except [store.remove, store.write, store.wait_for_turn]
+// Nothing else writes or removes one. `hold_lock` has a claim of its own for that.
+claim never uses Storage.set except [store.remove, store.write, store.hold_lock]
 
 view Page() {
   <main

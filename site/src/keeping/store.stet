@@ -45,9 +45,15 @@ pub fn remove(wheel: WheelNumber) -> Bool { Storage.set(:unsent, key_of(wheel), 
 // and whether the tab that freed a place has filled it.
 pub fn wait_for_turn() {
   if not window.is_secure_context { return await wait_without_lock() }
-  _ = await navigator.locks.request(prefix, _ => await sleep(time_to_hear)) catch _ {
-    await wait_without_lock()
-  }
+  await hold_lock(time_to_hear) catch _ { await wait_without_lock() }
+}
+
+// A lock counts as storage, though it stores nothing. So app.stet's claim has to let this function
+// off, and the claim here keeps it from the two calls that change a save.
+fn hold_lock(time: Duration) {
+  claim Storage.set never called and Storage.set_if_unchanged never called
+
+  _ = await navigator.locks.request(prefix, _ => await sleep(time))
 }
 
 // Where the browser gives no lock, tabs can only keep apart by chance.
