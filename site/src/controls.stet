@@ -2,7 +2,7 @@
 import browser
 import vectors { vec2 }
 import extra/gestures
-import ./play/game { Aim }
+import ./play/helm { Aim }
 import ./presses { is_echo, pixel_of }
 import ./rules/grid { Point }
 import ./session
@@ -28,7 +28,6 @@ type Touch = idle | waiting(Point) | steering | pinching
 var fingers = gestures.Pointers.new()
 var touched_at = 0.0
 var touch = Touch.idle
-var mouse: Point? = none
 var held_keys = Map<Text, Point>()
 
 fn steer(aim: Aim) {
@@ -91,7 +90,7 @@ pub fn move(event: PointerEvent) {
   } else if is_echo(event) {
     session.ask(:rest_mouse(pixel))
   } else {
-    steer(:pixel(pixel))
+    steer(:mouse(pixel))
   }
 }
 
@@ -116,7 +115,10 @@ pub fn leave(event: PointerEvent) {
   if not event.touch and @held_keys.is_empty() { session.ask(:aim(:nowhere)) }
 }
 
-// The game isn't told where the mouse goes while that's over a button, or a key is held.
+// A zoom lays the mouse still wherever it is, which a game can't know. The mouse may be over a
+// button, or have moved while a key was held, or before this wheel was opened.
+var mouse_pixel: Point? = none
+
 task follow_mouse {
   window.on_pointerover(event => note_mouse(event))
   window.on_pointermove(event => note_mouse(event))
@@ -124,11 +126,11 @@ task follow_mouse {
 }
 
 fn note_mouse(event: browser.PointerEvent) {
-  if event.pointer_type != "touch" { @mouse = vec2(event.client_x, event.client_y) }
+  if event.pointer_type != "touch" { @mouse_pixel = vec2(event.client_x, event.client_y) }
 }
 
 pub fn zoom(factor: F64) {
-  if @mouse is some(pixel) { session.ask(:rest_mouse(pixel)) }
+  if @mouse_pixel is some(pixel) { session.ask(:rest_mouse(pixel)) }
   session.ask(:zoom(factor))
 }
 

@@ -44,7 +44,7 @@ test "the close view and the distant window both show cobalt just where the mold
   page.player.ask(:switch_view)
   page.player.wait(6.5)
 
-  page.player.ask(:aim(:pixel(vec2(900.0, 200.0))))
+  page.player.ask(:aim(:mouse(vec2(900.0, 200.0))))
   page.player.wait(55.0)
   expect_heart_to_show(edit page)
 

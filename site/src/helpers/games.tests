@@ -35,7 +35,7 @@ fn expect_on_its_way(game: Game) {
 
 // These two send all that the controls do.
 pub fn click(edit game: Game, pixel: Point) {
-  game.handle(:aim(:pixel(pixel)))
+  game.handle(:aim(:mouse(pixel)))
   game.handle(:click(pixel))
 }
 

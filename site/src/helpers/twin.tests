@@ -25,7 +25,7 @@ pub fn Twin.catch_up(edit self) {
       :ask(:switch_view) => @tab.press("z")
       // An arrow key that's let go at once leaves the breath with nowhere to go.
       :ask(:aim(:nowhere)) => @tab.press("up")
-      :ask(:aim(:pixel(pixel))) => @tab.point_at(canvas, pixel.x, pixel.y)
+      :ask(:aim(:mouse(pixel))) => @tab.point_at(canvas, pixel.x, pixel.y)
       :ask(:aim(:heading(way))) if way == vec2(0.0, -1.0) => @tab.key_down("up")
       :ask(:keep_heading(way)) if way == origin => @tab.key_up("up")
       :ask(:click(_)) => {

@@ -4,18 +4,16 @@ import ../rules/diary { moves_in, walk_in }
 import ../rules/grid { Point }
 import ../rules/mold { Mold, ticks_a_second }
 import ../rules/retrace { retraced }
-import ../rules/wander { Wander }
 import ../wheel/paste { cheese_of }
-import ../wheel/shapes { distance, origin }
+import ../wheel/shapes { distance }
 import ../wheel/tracery { glass_radius }
 import ../wheel/wheel { Wheel, WheelNumber }
 import ./breath { Breath }
 import ./camera { Camera, Frame }
+import ./helm { Aim, Helm }
 import ./journey { Journey }
 import ./needle { Needle, needles_of }
-import ./steering {
-  bore_along, dead_end_near, dead_end_reach, nearest_glint, route_to, route_toward,
-}
+import ./steering { dead_end_near, dead_end_reach, nearest_glint, route_to, route_toward }
 
 const seconds_a_tick: F64 = 1.0 / F64(ticks_a_second)
 const ticks_of_trail = 18
@@ -23,15 +21,8 @@ const ticks_of_trail = 18
 // Cracks that meet this near the middle of a wall look as if they end there.
 const wall_side = 45.0
 
-// A hand may nudge the mouse by this many pixels without meaning to.
-const mouse_slip = 8.0
-
 // Two presses that are closer together than this are a double click.
 const seconds_of_double_click = 1.0
-
-// What the breath drifts toward: the mouse's pixel, a finger's, a place in the wheel, or a key's
-// way.
-pub type Aim = nowhere | pixel(Point) | finger(Point) | place(Point) | heading(Point)
 
 pub type Request =
   | aim(Aim)
@@ -73,12 +64,7 @@ pub type Game {
   pub readonly missed_at: F64? = none,
   pub readonly flare: Flare? = none,
   pub readonly camera: Camera = Camera {},
-  aim: Aim = :nowhere,
-  // The furthest that the breath has got along its heading. The target is measured from here, so
-  // that it holds still while the breath backs round a curd.
-  headway: Point = origin,
-  // Where the mouse was left lying. It doesn't steer until it has moved away from there.
-  still_mouse: Point? = none,
+  helm: Helm = Helm(),
   pub screen: Point,
 }
   claim identical(@cheese.wander.maze, @wheel.maze)
@@ -146,26 +132,23 @@ pub fn Game.handle(edit self, request: Request) {
 
   // Drifting in by another means leaves nothing behind that would move the breath, unless it's
   // held.
-  claim if @camera.is_pulled_back() { @aim is not (:pixel(_) | :place(_)) }
+  claim if @camera.is_pulled_back() { @helm.aim is not (:mouse(_) | :place(_)) }
   claim if @camera.is_pulled_back() != (old @camera).is_pulled_back() {
     @destination is none and @journey is none
   }
 
   // A pixel lies over another place once the view has changed, so it can't be what steers. Only a
   // finger that's held as the view comes back in may do that.
-  claim if request is :zoom(_) | :switch_view { @aim is not :pixel(_) }
-  claim if request is :zoom(_) and (old self).target() is not none { @aim is not :finger(_) }
+  claim if request is :zoom(_) | :switch_view { @helm.aim is not :mouse(_) }
+  claim if request is :zoom(_) and (old self).target() is not none { @helm.aim is not :finger(_) }
 
   was_pulled_back = @camera.is_pulled_back()
-  if was_pulled_back and request is :click(pixel) { @still_mouse = pixel }
+  if was_pulled_back and request is :click(pixel) { @helm.rest_mouse(pixel) }
   match request {
     :aim(aim) => @steer(aim)
-    :keep_heading(heading) => if @aim != :nowhere { @steer(:heading(heading)) }
-    :let_go => @aim = if @target() is some(place) { :place(place) } else { :nowhere }
-    :rest_mouse(pixel) => {
-      @drop_mouse_aim()
-      @still_mouse = pixel
-    }
+    :keep_heading(heading) => if @helm.aim != :nowhere { @steer(:heading(heading)) }
+    :let_go => if @target() is some(place) { @helm.keep_to(place) } else { @helm.drop_aim() }
+    :rest_mouse(pixel) => @helm.rest_mouse(pixel)
     :click(_) | :tap(_) | :pierce if @journey is not none => {}
     :click(pixel) | :tap(pixel) if was_pulled_back => @press_window(@frame().to_wheel(pixel))
     // This is most likely the second half of a double click.
@@ -174,51 +157,42 @@ pub fn Game.handle(edit self, request: Request) {
     :click(pixel) | :tap(pixel) => @pierce_toward(@frame().to_wheel(pixel))
     :pierce => @pierce_here()
     :switch_view => {
-      @drop_mouse_aim()
+      @helm.rest_mouse_if_steering()
       @camera.wanted_distance = if was_pulled_back { 0.0 } else { 1.0 }
     }
     :zoom(factor) => {
-      @drop_mouse_aim()
+      @helm.rest_mouse_if_steering()
 
       // A held finger goes on meaning the place that it was over, until it moves.
-      if @aim is :finger(_) and @target() is some(place) { @aim = :place(place) }
+      if @helm.aim is :finger(_) and @target() is some(place) { @helm.keep_to(place) }
       @camera.zoom(factor)
     }
   }
 
   // Pulling back, or drifting in by another means, is a change of mind.
   if @camera.is_pulled_back() != was_pulled_back { (@destination, @journey) = (none, none) }
-  if @camera.is_pulled_back() { @drop_idle_aim() }
+
+  // A place that nobody is holding would draw the breath away as the view came back in.
+  if @camera.is_pulled_back() { @helm.rest_mouse_if_steering() }
+  if @camera.is_pulled_back() and @helm.aim is :place(_) { @helm.drop_aim() }
 }
 
 fn Game.press_window(edit self, place: Point) {
   if @destination is some(first) and @seconds < first.chosen_at + seconds_of_double_click { return }
   if @has_begun and @has_been_shown and place.length() < glass_radius {
     @destination = Destination { place, chosen_at: @seconds }
-    @aim = :nowhere
+    @helm.drop_aim()
   } else {
     @camera.wanted_distance = 0.0
   }
 }
 
+// While the whole window is being looked at, or on a journey, the mouse points at nothing.
 fn Game.steer(edit self, aim: Aim) {
-  if aim is :pixel(pixel) {
-    if @camera.is_pulled_back() or @journey is not none { @still_mouse = pixel }
-    if @still_mouse is some(lay_at) and distance(pixel, lay_at) <= mouse_slip { return }
-    @still_mouse = none
+  match aim {
+    :mouse(pixel) if @camera.is_pulled_back() or @journey is not none => @helm.rest_mouse(pixel)
+    else => @helm.steer(aim, @breath.at)
   }
-
-  if aim != @aim { (@aim, @headway) = (aim, @breath.at) }
-}
-
-// An aim that nobody is holding would draw the breath away as the view came back in.
-fn Game.drop_idle_aim(edit self) {
-  @drop_mouse_aim()
-  if @aim is :place(_) { @aim = :nowhere }
-}
-
-fn Game.drop_mouse_aim(edit self) {
-  if @aim is :pixel(pixel) { (@aim, @still_mouse) = (:nowhere, pixel) }
 }
 
 pub fn Game.dead_end_at_hand(self) -> Size? { dead_end_near(@cheese.wander, @cheese.wander.at) }
@@ -277,7 +251,7 @@ spec fn Game.is_at_rest(self) -> Bool {
 }
 
 spec fn Game.is_left_alone(self) -> Bool {
-  @is_at_rest() and (@camera.is_pulled_back() or @aim is :nowhere)
+  @is_at_rest() and (@camera.is_pulled_back() or @helm.aim is :nowhere)
 }
 
 spec fn Game.has_stayed(self, before: Game) -> Bool {
@@ -325,7 +299,7 @@ pub fn Game.advance(edit self, seconds: F64, after_tick: fn(Mold)) {
 fn Game.go_on(edit self, take journey: Journey, seconds: F64) {
   journey.carry(edit @breath, edit @cheese, seconds)
   @camera.follow(journey.end, seconds, slack: 0.0)
-  @headway = @breath.at
+  @helm.restart_headway(@breath.at)
   if not journey.is_over() { @journey = journey }
 }
 
@@ -334,12 +308,9 @@ fn Game.move_breath(edit self, seconds: F64) {
 
   match @errand {
     :drifting => {
-      if @aim is :heading(heading) and (@breath.at - @headway).dot(heading) > 0.0 {
-        @headway = @breath.at
-      }
-
-      (target, aim, headway) = (@target(), @aim, @headway)
-      @breath.drift(edit @cheese, seconds, walk => next_step(walk, try target, aim, headway))
+      @helm.note_headway(@breath.at)
+      target = @target()
+      @breath.drift(edit @cheese, seconds, walk => @helm.next_step(walk, try target))
     }
     :going_to_pierce(end) => {
       @breath.drift(edit @cheese, seconds, walk => route_to(walk, end).first())
@@ -351,16 +322,6 @@ fn Game.move_breath(edit self, seconds: F64) {
       @errand = :drifting
     }
   }
-}
-
-// A key can't say how far to go, so it takes a bore that it points along. It doesn't while the
-// breath is backing round a curd, or the breath could go to and fro through that bore for ever.
-fn next_step(wander: Wander, target: Point, aim: Aim, headway: Point) -> Size? {
-  if aim is :heading(heading) and (wander.spot().at - headway).dot(heading) >= 0.0 {
-    if bore_along(wander, heading) is some(end) { return end }
-  }
-
-  route_toward(wander, target).first()
 }
 
 fn Game.call_needle(edit self) {
@@ -376,12 +337,8 @@ fn Game.call_needle(edit self) {
 // The breath isn't steered on a journey, or while the whole window is being looked at.
 fn Game.target(self) -> Point? {
   if @journey is not none or not @camera.is_close() { return none }
-  match @aim {
-    :nowhere => none
-    // This is most likely the second half of a double tap.
-    :finger(_) if @camera.is_rushing_in() => none
-    :pixel(pixel) | :finger(pixel) => @frame().to_wheel(pixel)
-    :place(place) => place
-    :heading(heading) => @headway + (try heading.normalize()) * 110.0
-  }
+
+  // This is most likely the second half of a double tap.
+  if @helm.aim is :finger(_) and @camera.is_rushing_in() { return none }
+  @helm.target(@frame())
 }

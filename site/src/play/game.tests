@@ -6,7 +6,7 @@ import ../helpers/games {
 }
 import ../rules/cheese { travel }
 import ../rules/maze { way_to }
-import ../wheel/shapes { distance, polar }
+import ../wheel/shapes { distance, origin, polar }
 
 const screen_middle: Point = vec2(640.0, 400.0)
 
@@ -14,9 +14,9 @@ test "the breath drifts toward the pointer, and comes to rest at the wall" {
   var game = close_game()
   for eighth in 0..8 {
     direction = polar(1.0, F64(eighth) * 0.785)
-    game.aim = :place(vec2(0.0, 0.0))
+    game.handle(:aim(:place(vec2(0.0, 0.0))))
     pass(edit game, 4.0)
-    game.aim = :pixel(screen_middle + direction * 380.0)
+    game.handle(:aim(:mouse(screen_middle + direction * 380.0)))
     pass(edit game, 5.0)
     rest = game.breath.at
     pass(edit game, 1.0)
@@ -27,7 +27,7 @@ test "the breath drifts toward the pointer, and comes to rest at the wall" {
 
 test "it stops under a pointer that's near" {
   var game = close_game()
-  game.aim = :pixel(screen_middle + vec2(0.0, -70.0))
+  game.handle(:aim(:mouse(screen_middle + vec2(0.0, -70.0))))
   pass(edit game, 3.0)
   expect distance(game.frame().to_screen(game.breath.at), vec2(640.0, 330.0)) < 15.0
 }
@@ -92,7 +92,7 @@ test "a game has stepped from the breath's first step on, even once it's back wh
   var game = close_game()
   pass(edit game, 1.0, frame_rate: 4.0)
   expect not game.has_stepped()
-  game.handle(:aim(each(Aim.pixel(vec2(640.0, 360.0)), Aim.heading(vec2(1.0, 0.0)))))
+  game.handle(:aim(each(Aim.mouse(vec2(640.0, 360.0)), Aim.heading(vec2(1.0, 0.0)))))
   for frame in 0..24 {
     if frame == 8 { game.handle(:aim(:place(vec2(0.0, 0.0)))) }
     pass(edit game, 0.25, frame_rate: 4.0)
@@ -104,7 +104,7 @@ test "a game has stepped from the breath's first step on, even once it's back wh
 
 test "the frame rate doesn't change the pace" {
   var game = close_game()
-  game.aim = :place(vec2(0.0, -400.0))
+  game.handle(:aim(:place(vec2(0.0, -400.0))))
   pass(edit game, 2.0, frame_rate: each(16.0, 128.0))
 
   // It takes about a second to cross the hollow's 62 units, and then goes 150 in the next.
@@ -113,7 +113,7 @@ test "the frame rate doesn't change the pace" {
 
 test "while pulled back, the breath rests and the blue goes on growing" {
   var game = Game(1, screen_middle * 2.0)
-  game.aim = :pixel(vec2(0.0, 0.0))
+  game.handle(:aim(each(Aim.mouse(origin), Aim.finger(origin), Aim.heading(vec2(0.0, -1.0)))))
   pass(edit game, 2.0)
   expect game.cheese.wander.visited.size == 1 and game.cheese.mold.growing.size > 100
 }
@@ -122,7 +122,7 @@ const above: Point = vec2(640.0, 20.0)
 
 fn at_top_of_heart() -> Game {
   var game = close_game()
-  game.aim = :pixel(above)
+  game.handle(:aim(:mouse(above)))
   pass(edit game, 4.0)
   game
 }
@@ -211,7 +211,7 @@ test "drifting back in leaves the breath where it was, until the mouse is really
   var game = at_second_dead_end()
   pull_back(edit game)
   before = copy game.cheese.wander
-  game.handle(:aim(:pixel(below)))
+  game.handle(:aim(:mouse(below)))
   var mouse = below
   match each(
     WayIn.click(cave),
@@ -236,10 +236,10 @@ test "drifting back in leaves the breath where it was, until the mouse is really
   }
 
   pass(edit game, 3.0)
-  game.handle(:aim(:pixel(mouse + vec2(2.0, 2.0))))
+  game.handle(:aim(:mouse(mouse + vec2(2.0, 2.0))))
   pass(edit game, 3.0)
   expect game.camera.distance == 0.0 and game.cheese.wander == before and game.needles.size == 1
-  game.handle(:aim(:pixel(screen_middle + vec2(0.0, 200.0))))
+  game.handle(:aim(:mouse(screen_middle + vec2(0.0, 200.0))))
   pass(edit game, 1.0)
   expect game.breath.at.y > before.spot().at.y + 50.0
 }
@@ -247,7 +247,7 @@ test "drifting back in leaves the breath where it was, until the mouse is really
 test "an aim from before the pull back doesn't draw the breath on afterward, unless it's held" {
   var game = close_game()
   (aim, is_held) = each(
-    (Aim.pixel(above), false),
+    (Aim.mouse(above), false),
     (Aim.place(vec2(0.0, -300.0)), false),
     (Aim.finger(above), true),
     (Aim.heading(vec2(0.0, -1.0)), true),
@@ -265,7 +265,7 @@ test "an aim from before the pull back doesn't draw the breath on afterward, unl
 fn random_request(edit rng: Rng) -> Request {
   pixel = vec2(1280.0 * rng.float(), 800.0 * rng.float())
   match rng.below(12) {
-    0 | 1 => :aim(:pixel(pixel))
+    0 | 1 => :aim(:mouse(pixel))
     2 => :aim(:heading(pixel - screen_middle))
     3 => :let_go
     4 | 5 => :click(pixel)
@@ -312,7 +312,7 @@ test "whatever brought the breath to rest, no run of zooms moves it" {
   var game = close_game(number), rng = random.new(number)
   for round in 0..24 {
     pixel = vec2(1280.0 * rng.float(), 800.0 * rng.float())
-    game.handle(:aim(if round % 3 == 0 { :pixel(pixel) } else { :finger(pixel) }))
+    game.handle(:aim(if round % 3 == 0 { :mouse(pixel) } else { :finger(pixel) }))
     if round % 3 == 1 { game.handle(:let_go) }
     pass(edit game, 20.0, frame_rate: 4.0)
     rest = game.breath.at

@@ -33,10 +33,10 @@ test "a click on the heart goes there, and the breath waits until the mouse is r
   if each(true, false) { click(edit game, heart) } else { game.handle(:click(heart)) }
   pass(edit game, 3.0)
   expect is_in_hollow_of(game, 0) and status_of(game).open_count == 2
-  game.handle(:aim(:pixel(heart + vec2(each(0.0, 2.0, -5.0), each(0.0, 5.0)))))
+  game.handle(:aim(:mouse(heart + vec2(each(0.0, 2.0, -5.0), each(0.0, 5.0)))))
   pass(edit game, 10.0)
   expect is_in_hollow_of(game, 0)
-  game.handle(:aim(:pixel(vec2(640.0, 20.0))))
+  game.handle(:aim(:mouse(vec2(640.0, 20.0))))
   pass(edit game, 2.0)
   expect game.breath.at.y < -150.0
 }
@@ -47,7 +47,7 @@ test "a mouse that was moved on the way, or a key or a finger that was let go, d
   click(edit game, heart)
   pass(edit game, each(0.5, 1.7))
   match each(0..3) {
-    0 => game.handle(:aim(:pixel(vec2(640.0, 20.0))))
+    0 => game.handle(:aim(:mouse(vec2(640.0, 20.0))))
     1 => tap(edit game, vec2(640.0, 20.0))
     else => for y in [-1.0, 0.0] { game.handle(:aim(:heading(vec2(0.0, y)))) }
   }

@@ -112,7 +112,7 @@ fn Player.pierce(edit self) {
 }
 
 fn Player.point_at(edit self, pixel: Point) {
-  @ask(:aim(if @hand == :mouse { :pixel(pixel) } else { :finger(pixel) }))
+  @ask(:aim(if @hand == :mouse { :mouse(pixel) } else { :finger(pixel) }))
   if @hand == :finger { @ask(:let_go) }
 }
 
