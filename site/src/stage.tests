@@ -96,8 +96,9 @@ test "the nearest glint flares for a moment when a press at two cracks' meeting 
   var page = Twin(7)
   page.rest_near(false_end, 15.0)
   page.player.ask(:pierce)
-  glint =
-    page.player.game.cheese.wander.place_of(page.player.game.flare?.spot else panic("one flares"))
+  glint = page.player.game.cheese.wander.place_of(
+    page.player.game.cues.flare?.spot else panic("one flares")
+  )
 
   // This is on an arm of the star once that has swelled.
   star = TestColor { r: 255, g: 244, b: 192, a: 255 }

@@ -2,8 +2,7 @@
 import browser
 import math { tau }
 import ../play/camera { Frame }
-import ../play/game { Flare }
-import ../play/steering { has_glint }
+import ../play/cues { Flare, has_glint }
 import ../rules/grid { Point }
 import ../rules/wander { Wander }
 import ../wheel/shapes { ease, polar }

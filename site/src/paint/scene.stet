@@ -91,7 +91,7 @@ fn Scene.paint_cheese(edit self, pen: Pen, game: Game, frame: Frame, tile_budget
 // Shows where to pierce, and from far off, where the breath is.
 fn paint_signs(pen: Pen, game: Game, frame: Frame) {
   wander = game.cheese.wander
-  paint_glints(pen, wander, game.flare, frame, game.seconds)
+  paint_glints(pen, wander, game.cues.flare, frame, game.seconds)
   if not game.camera.is_close() {
     paint_ripple(pen, game.breath.at, 26.0 / frame.scale, "white", game.seconds)
   } else if game.errand is :drifting and game.dead_end_at_hand() is some(end) {

@@ -10,10 +10,12 @@ import ../wheel/tracery { glass_radius }
 import ../wheel/wheel { Wheel, WheelNumber }
 import ./breath { Breath }
 import ./camera { Camera, Frame }
+import ./cues { Cues }
+import ./errand { Errand }
 import ./helm { Aim, Helm }
 import ./journey { Journey }
 import ./needle { Needle, needles_of }
-import ./steering { dead_end_near, dead_end_reach, nearest_glint, route_to, route_toward }
+import ./steering { dead_end_near, dead_end_reach, route_to, route_toward }
 
 const seconds_a_tick: F64 = 1.0 / F64(ticks_a_second)
 const ticks_of_trail = 18
@@ -37,11 +39,6 @@ pub type Request =
   | switch_view
   | zoom(factor: F64)
 
-pub type Errand = drifting | going_to_pierce(end: Size) | awaiting_needle(lands_at: F64)
-
-// A glint that's showing where a needle would come.
-pub data Flare { spot: Size, began_at: F64 }
-
 // A place that has been pressed on the distant window.
 data Destination { place: Point, chosen_at: F64 }
 
@@ -60,9 +57,7 @@ pub type Game {
   pub readonly has_begun: Bool = false,
   // A press from before the first frame wasn't aimed at anything in the window.
   has_been_shown: Bool = false,
-  // When the needle was last asked for with no dead end at hand.
-  pub readonly missed_at: F64? = none,
-  pub readonly flare: Flare? = none,
+  pub readonly cues: Cues = Cues {},
   pub readonly camera: Camera = Camera {},
   helm: Helm = Helm(),
   pub screen: Point,
@@ -198,7 +193,11 @@ fn Game.steer(edit self, aim: Aim) {
 pub fn Game.dead_end_at_hand(self) -> Size? { dead_end_near(@cheese.wander, @cheese.wander.at) }
 
 fn Game.pierce_here(edit self) {
-  if @dead_end_at_hand() is some(end) { @go_and_pierce(end) } else { @miss() }
+  if @dead_end_at_hand() is some(end) {
+    @errand.go_and_pierce(end)
+  } else {
+    @cues.note_miss(@cheese.wander, @seconds)
+  }
 }
 
 // Pierces the dead end that the breath is at, or the one that was pressed. A press that draws the
@@ -209,11 +208,11 @@ fn Game.pierce_toward(edit self, place: Point) {
   if dead_end_near(wander, goal) is some(end)
       and (@dead_end_at_hand() == end
         or distance(place, wander.place_of(end)) < 2.0 * dead_end_reach) {
-    @go_and_pierce(end)
+    @errand.go_and_pierce(end)
   } else if goal == wander.at {
-    @miss()
+    @cues.note_miss(@cheese.wander, @seconds)
   } else if @is_by_wall(goal) and distance(place, wander.place_of(goal)) < 2.0 * dead_end_reach {
-    @flare_near(goal)
+    @cues.flare_near(wander, goal, @seconds)
   }
 }
 
@@ -222,27 +221,13 @@ fn Game.is_by_wall(self, number: Size) -> Bool {
   @wheel.chambers[spot.chamber].depth_of(spot.at) < wall_side
 }
 
-fn Game.miss(edit self) {
-  @missed_at = @seconds
-  @flare_near(@cheese.wander.at)
-}
-
-fn Game.flare_near(edit self, spot: Size) {
-  glint = nearest_glint(@cheese.wander, @cheese.wander.place_of(spot)) else return
-  @flare = Flare { spot: glint, began_at: @seconds }
-}
-
-fn Game.go_and_pierce(edit self, end: Size) {
-  if @errand is not :awaiting_needle(_) { @errand = :going_to_pierce(end) }
-}
-
 // Takes up the errand of a wander that was put away. A damaged save may name any spot at all.
 pub fn Game.go_on_to_pierce(edit self, end: Size) {
   claim identical(@cheese, old @cheese)
 
   wander = @cheese.wander
   if (end == wander.at or not route_to(wander, end).is_empty()) and wander.can_pierce(end) {
-    @go_and_pierce(end)
+    @errand.go_and_pierce(end)
   }
 }
 
@@ -306,32 +291,13 @@ fn Game.go_on(edit self, take journey: Journey, seconds: F64) {
 fn Game.move_breath(edit self, seconds: F64) {
   claim if (old self).is_left_alone() { @has_stayed(old self) }
 
-  match @errand {
-    :drifting => {
-      @helm.note_headway(@breath.at)
-      target = @target()
-      @breath.drift(edit @cheese, seconds, walk => @helm.next_step(walk, try target))
-    }
-    :going_to_pierce(end) => {
-      @breath.drift(edit @cheese, seconds, walk => route_to(walk, end).first())
-      if @breath.next is none { @call_needle() }
-    }
-    :awaiting_needle(lands_at) => {
-      if @seconds < lands_at { return }
-      @cheese.pierce()
-      @errand = :drifting
-    }
+  if @errand is :drifting {
+    @helm.note_headway(@breath.at)
+    target = @target()
+    @breath.drift(edit @cheese, seconds, walk => @helm.next_step(walk, try target))
+  } else if @errand.carry_out(edit @breath, edit @cheese, seconds, @seconds) is some(called) {
+    @needles.push(called)
   }
-}
-
-fn Game.call_needle(edit self) {
-  called = Needle.aimed(@cheese.wander, @seconds) else {
-    @errand = :drifting
-    return
-  }
-
-  @errand = :awaiting_needle(called.lands_at)
-  @needles.push(called)
 }
 
 // The breath isn't steered on a journey, or while the whole window is being looked at.

@@ -375,7 +375,7 @@ test "a press where two cracks meet at a wall has the nearest glint flare, from 
   expect game.errand is :drifting
 
   wander = game.cheese.wander
-  flaring = game.flare?.spot else panic("a glint flares")
+  flaring = game.cues.flare?.spot else panic("a glint flares")
   expect wander.is_sealed_beyond(flaring)
     and wander.open_chambers.has(wander.maze.spots[flaring].chamber)
   for number, spot in wander.maze.spots {
@@ -388,7 +388,7 @@ test "a press where two cracks meet at a wall has the nearest glint flare, from 
 test "nothing flares for a tap that only steers, or when there's no glint left" {
   var game = close_game(7)
   game.handle(:tap(vec2(640.0, 250.0)))
-  expect game.flare is none
+  expect game.cues.flare is none
   for chamber in 0..37 {
     travel(
       edit game.cheese,
@@ -398,5 +398,5 @@ test "nothing flares for a tap that only steers, or when there's no glint left" 
 
   game.put_breath_near(false_end, 0.0)
   game.handle(:pierce)
-  expect game.missed_at is not none and game.flare is none
+  expect game.cues.missed_at is not none and game.cues.flare is none
 }

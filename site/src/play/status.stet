@@ -45,7 +45,7 @@ fn hint_for(game: Game) -> Hint {
 
   // This waits until the breath is still, or it would flicker as the breath went by.
   if dead_end is not none and game.breath.next is none { return :short_cut }
-  if game.missed_at is some(time) and game.seconds < time + 3.0 { return :missed }
+  if game.cues.missed_at is some(time) and game.seconds < time + 3.0 { return :missed }
   if wander.visited.size < 12 { return :drift }
   if wander.spot().is_in_hollow and not game.needles.is_empty() { return :linger }
   if game.needles.is_empty() { :seek } else { :quiet }

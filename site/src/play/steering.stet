@@ -70,18 +70,6 @@ fn alignment(wander: Wander, spot: Size, heading: Point) -> F64 {
   (wander.place_of(spot) - wander.spot().at).normalize_or_zero().dot(heading.normalize_or_zero())
 }
 
-// A glint of gold marks each dead end that's in an open chamber and has a sealed one beyond it.
-pub fn has_glint(wander: Wander, spot: Size) -> Bool {
-  wander.is_sealed_beyond(spot) and wander.open_chambers.has(wander.maze.spots[spot].chamber)
-}
-
-pub fn nearest_glint(wander: Wander, place: Point) -> Size? {
-  List
-    .filled_by(wander.maze.spots.size, spot => Size(spot))
-    .filter(spot => has_glint(wander, spot))
-    .min_by(spot => distance(wander.place_of(spot), place))
-}
-
 // The nearest dead end that can be pierced, if one is within reach of a spot.
 pub fn dead_end_near(wander: Wander, spot: Size) -> Size? {
   survey(wander, spot, range: dead_end_reach).lengths
