@@ -34,10 +34,12 @@ pub fn Camera.is_close(self) -> Bool { max(@distance, @wanted_distance) <= pulle
 // After a press on the distant window, this is true for between half a second and a second.
 pub fn Camera.is_rushing_in(self) -> Bool { @distance - @wanted_distance > 0.45 }
 
-// A factor above 1 goes closer.
-pub fn Camera.zoom(edit self, factor: F64) {
+// The distance that a zoom asks for. A factor above 1 goes closer.
+pub fn Camera.distance_for_zoom(self, factor: F64) -> F64 {
   if factor > 0.0 {
-    @wanted_distance = (@wanted_distance - 0.7 * factor.ln()).clamp(0.0, 1.0)
+    (@wanted_distance - 0.7 * factor.ln()).clamp(0.0, 1.0)
+  } else {
+    @wanted_distance
   }
 }
 

@@ -5,26 +5,19 @@ import ../rules/grid { Point }
 import ../rules/mold { Mold, ticks_a_second }
 import ../rules/retrace { retraced }
 import ../wheel/paste { cheese_of }
-import ../wheel/shapes { distance }
-import ../wheel/tracery { glass_radius }
 import ../wheel/wheel { Wheel, WheelNumber }
 import ./breath { Breath }
 import ./camera { Camera, Frame }
 import ./cues { Cues }
 import ./errand { Errand }
 import ./helm { Aim, Helm }
-import ./journey { Journey }
+import ./journey { Journey, Trip }
+import ./meaning { Meaning, meaning_of_key, meaning_of_press }
 import ./needle { Needle, needles_of }
-import ./steering { dead_end_near, dead_end_reach, route_to, route_toward }
+import ./steering { dead_end_near, route_to }
 
 const seconds_a_tick: F64 = 1.0 / F64(ticks_a_second)
 const ticks_of_trail = 18
-
-// Cracks that meet this near the middle of a wall look as if they end there.
-const wall_side = 45.0
-
-// Two presses that are closer together than this are a double click.
-const seconds_of_double_click = 1.0
 
 pub type Request =
   | aim(Aim)
@@ -39,30 +32,28 @@ pub type Request =
   | switch_view
   | zoom(factor: F64)
 
-// A place that has been pressed on the distant window.
-data Destination { place: Point, chosen_at: F64 }
-
 pub type Game {
   pub readonly wheel: Wheel,
   pub readonly cheese: Cheese,
+  pub readonly seconds: F64 = 0.0,
   pub readonly breath: Breath,
   // Where the breath was at each of the last few ticks, newest first.
   pub readonly trail: List<Point> = [],
-  pub readonly errand: Errand = :drifting,
-  // A destination waits here until any piercing is done, and then becomes a journey.
-  destination: Destination? = none,
-  pub readonly journey: Journey? = none,
   pub readonly needles: List<Needle> = [],
-  pub readonly seconds: F64 = 0.0,
-  pub readonly has_begun: Bool = false,
-  // A press from before the first frame wasn't aimed at anything in the window.
-  has_been_shown: Bool = false,
+  // A journey moves the breath if one is under way, or else any errand does, or else the helm.
+  pub readonly trip: Trip = :staying,
+  pub readonly errand: Errand = :drifting,
+  helm: Helm = Helm(),
   pub readonly cues: Cues = Cues {},
   pub readonly camera: Camera = Camera {},
-  helm: Helm = Helm(),
   pub screen: Point,
+  pub readonly has_begun: Bool = false,
+  // A press from before the first frame wasn't aimed at anything in the window.
+  pub readonly has_been_shown: Bool = false,
 }
   claim identical(@cheese.wander.maze, @wheel.maze)
+  // Pulling back leaves nothing that would move the breath on the way in again, unless it's held.
+  claim if @camera.is_pulled_back() { @helm.aim is not (:mouse(_) | :place(_)) }
   // No request and no frame fades the blue, or swaps the cheese or its wheel for another.
   claim every method {
     has_only_aged(old @cheese, @cheese) and identical(@wheel, old @wheel)
@@ -117,109 +108,79 @@ pub fn Game.handle(edit self, request: Request) {
 
   // No press on the distant window calls the needle or calls it off, and nor does one on the way.
   spec presses_window = request is :click(_) | :tap(_) and (old @camera).is_pulled_back()
-  claim if presses_window or (old @journey) is not none { identical(@errand, old @errand) }
+  claim if presses_window or (old @trip) is :under_way(_) { identical(@errand, old @errand) }
 
   // Nothing else chooses a place, and nor does a press on the welcome.
-  claim @journey is none or identical(@journey, old @journey)
-  claim @destination is none
-    or identical(@destination, old @destination)
-    or (presses_window and @has_begun)
-
-  // Drifting in by another means leaves nothing behind that would move the breath, unless it's
-  // held.
-  claim if @camera.is_pulled_back() { @helm.aim is not (:mouse(_) | :place(_)) }
-  claim if @camera.is_pulled_back() != (old @camera).is_pulled_back() {
-    @destination is none and @journey is none
-  }
+  claim @trip is :staying
+    or identical(@trip, old @trip)
+    or (@trip is :chosen(_, _) and presses_window and @has_begun)
+  claim if @camera.is_pulled_back() != (old @camera).is_pulled_back() { @trip is :staying }
 
   // A pixel lies over another place once the view has changed, so it can't be what steers. Only a
   // finger that's held as the view comes back in may do that.
   claim if request is :zoom(_) | :switch_view { @helm.aim is not :mouse(_) }
   claim if request is :zoom(_) and (old self).target() is not none { @helm.aim is not :finger(_) }
 
-  was_pulled_back = @camera.is_pulled_back()
-  if was_pulled_back and request is :click(pixel) { @helm.rest_mouse(pixel) }
   match request {
     :aim(aim) => @steer(aim)
     :keep_heading(heading) => if @helm.aim != :nowhere { @steer(:heading(heading)) }
     :let_go => if @target() is some(place) { @helm.keep_to(place) } else { @helm.drop_aim() }
     :rest_mouse(pixel) => @helm.rest_mouse(pixel)
-    :click(_) | :tap(_) | :pierce if @journey is not none => {}
-    :click(pixel) | :tap(pixel) if was_pulled_back => @press_window(@frame().to_wheel(pixel))
-    // This is most likely the second half of a double click.
-    :click(_) | :tap(_) if @camera.is_rushing_in() => {}
-    :click(_) if @dead_end_at_hand() is not none => @pierce_here()
-    :click(pixel) | :tap(pixel) => @pierce_toward(@frame().to_wheel(pixel))
-    :pierce => @pierce_here()
-    :switch_view => {
-      @helm.rest_mouse_if_steering()
-      @camera.wanted_distance = if was_pulled_back { 0.0 } else { 1.0 }
-    }
-    :zoom(factor) => {
-      @helm.rest_mouse_if_steering()
-
-      // A held finger goes on meaning the place that it was over, until it moves.
-      if @helm.aim is :finger(_) and @target() is some(place) { @helm.keep_to(place) }
-      @camera.zoom(factor)
-    }
-  }
-
-  // Pulling back, or drifting in by another means, is a change of mind.
-  if @camera.is_pulled_back() != was_pulled_back { (@destination, @journey) = (none, none) }
-
-  // A place that nobody is holding would draw the breath away as the view came back in.
-  if @camera.is_pulled_back() { @helm.rest_mouse_if_steering() }
-  if @camera.is_pulled_back() and @helm.aim is :place(_) { @helm.drop_aim() }
-}
-
-fn Game.press_window(edit self, place: Point) {
-  if @destination is some(first) and @seconds < first.chosen_at + seconds_of_double_click { return }
-  if @has_begun and @has_been_shown and place.length() < glass_radius {
-    @destination = Destination { place, chosen_at: @seconds }
-    @helm.drop_aim()
-  } else {
-    @camera.wanted_distance = 0.0
+    :click(pixel) => @click(pixel)
+    :tap(pixel) => @obey(meaning_of_press(self, pixel, is_click: false))
+    :pierce => @obey(meaning_of_key(self))
+    :switch_view => @change_view(if @camera.is_pulled_back() { 0.0 } else { 1.0 })
+    :zoom(factor) => @zoom(factor)
   }
 }
 
-// While the whole window is being looked at, or on a journey, the mouse points at nothing.
+// From afar, or on a journey, the mouse only lies where it is.
 fn Game.steer(edit self, aim: Aim) {
   match aim {
-    :mouse(pixel) if @camera.is_pulled_back() or @journey is not none => @helm.rest_mouse(pixel)
+    :mouse(pixel) if @camera.is_pulled_back() or @trip is :under_way(_) => @helm.rest_mouse(pixel)
+    :place(_) if @camera.is_pulled_back() => @helm.drop_aim()
     else => @helm.steer(aim, @breath.at)
   }
 }
 
+// After a reload, a click on the distant window may be the first that's heard of the mouse.
+fn Game.click(edit self, pixel: Point) {
+  if @camera.is_pulled_back() { @helm.rest_mouse(pixel) }
+  @obey(meaning_of_press(self, pixel, is_click: true))
+}
+
+fn Game.obey(edit self, meaning: Meaning) {
+  match meaning {
+    :nothing => {}
+    :drift_in => @change_view(0.0)
+    :go_to(place) => {
+      @trip = :chosen(place, @seconds)
+      @helm.drop_aim()
+    }
+    :pierce(end) => @errand.go_and_pierce(end)
+    :miss => @cues.note_miss(@cheese.wander, @seconds)
+    :false_end(spot) => @cues.flare_near(@cheese.wander, spot, @seconds)
+  }
+}
+
+// A held finger goes on meaning the place that it was over, until it moves.
+fn Game.zoom(edit self, factor: F64) {
+  if @helm.aim is :finger(_) and @target() is some(place) { @helm.keep_to(place) }
+  @change_view(@camera.distance_for_zoom(factor))
+}
+
+// Every request that moves the view comes here.
+fn Game.change_view(edit self, distance: F64) {
+  was_pulled_back = @camera.is_pulled_back()
+  @camera.wanted_distance = distance
+  @helm.rest_mouse_if_steering()
+  if @camera.is_pulled_back() and @helm.aim is :place(_) { @helm.drop_aim() }
+
+  // Pulling back, or drifting in without waiting for the journey, is a change of mind.
+  if @camera.is_pulled_back() != was_pulled_back { @trip = :staying }
+}
+
 pub fn Game.dead_end_at_hand(self) -> Size? { dead_end_near(@cheese.wander, @cheese.wander.at) }
-
-fn Game.pierce_here(edit self) {
-  if @dead_end_at_hand() is some(end) {
-    @errand.go_and_pierce(end)
-  } else {
-    @cues.note_miss(@cheese.wander, @seconds)
-  }
-}
-
-// Pierces the dead end that the breath is at, or the one that was pressed. A press that draws the
-// breath away from a dead end doesn't, since that's how a finger says where to go.
-fn Game.pierce_toward(edit self, place: Point) {
-  wander = @cheese.wander
-  goal = route_toward(wander, place).last() else wander.at
-  if dead_end_near(wander, goal) is some(end)
-      and (@dead_end_at_hand() == end
-        or distance(place, wander.place_of(end)) < 2.0 * dead_end_reach) {
-    @errand.go_and_pierce(end)
-  } else if goal == wander.at {
-    @cues.note_miss(@cheese.wander, @seconds)
-  } else if @is_by_wall(goal) and distance(place, wander.place_of(goal)) < 2.0 * dead_end_reach {
-    @cues.flare_near(wander, goal, @seconds)
-  }
-}
-
-fn Game.is_by_wall(self, number: Size) -> Bool {
-  spot = @wheel.maze.spots[number]
-  @wheel.chambers[spot.chamber].depth_of(spot.at) < wall_side
-}
 
 // Takes up the errand of a wander that was put away. A damaged save may name any spot at all.
 pub fn Game.go_on_to_pierce(edit self, end: Size) {
@@ -232,7 +193,7 @@ pub fn Game.go_on_to_pierce(edit self, end: Size) {
 }
 
 spec fn Game.is_at_rest(self) -> Bool {
-  @errand is :drifting and @destination is none and @journey is none and @breath.next is none
+  @errand is :drifting and @trip is :staying and @breath.next is none
 }
 
 spec fn Game.is_left_alone(self) -> Bool {
@@ -258,13 +219,13 @@ pub fn Game.advance(edit self, seconds: F64, after_tick: fn(Mold)) {
   @seconds += seconds
   @has_been_shown = true
   if not @camera.is_pulled_back() { @has_begun = true }
-  if @errand is :drifting and @destination.take() is some(chosen) {
-    @journey = Journey(@cheese.wander, @breath, chosen.place)
+  if @errand is :drifting and @trip is :chosen(place, _) {
+    @trip = :under_way(Journey(@cheese.wander, @breath, place))
     @camera.wanted_distance = 0.0
   }
 
-  if @journey.take() is some(journey) {
-    @go_on(journey, seconds)
+  if @trip is :under_way(_) {
+    @go_on(seconds)
   } else {
     @move_breath(seconds)
     @camera.follow(@breath.at, seconds)
@@ -281,11 +242,12 @@ pub fn Game.advance(edit self, seconds: F64, after_tick: fn(Mold)) {
 }
 
 // The view makes straight for the journey's end, however the breath has to wind.
-fn Game.go_on(edit self, take journey: Journey, seconds: F64) {
+fn Game.go_on(edit self, seconds: F64) {
+  :under_way(journey) = edit @trip else return
   journey.carry(edit @breath, edit @cheese, seconds)
   @camera.follow(journey.end, seconds, slack: 0.0)
   @helm.restart_headway(@breath.at)
-  if not journey.is_over() { @journey = journey }
+  if journey.is_over() { @trip = :staying }
 }
 
 fn Game.move_breath(edit self, seconds: F64) {
@@ -302,7 +264,7 @@ fn Game.move_breath(edit self, seconds: F64) {
 
 // The breath isn't steered on a journey, or while the whole window is being looked at.
 fn Game.target(self) -> Point? {
-  if @journey is not none or not @camera.is_close() { return none }
+  if @trip is :under_way(_) or not @camera.is_close() { return none }
 
   // This is most likely the second half of a double tap.
   if @helm.aim is :finger(_) and @camera.is_rushing_in() { return none }

@@ -186,6 +186,7 @@ test "however the window was pulled back, pressing the cave twice only drifts in
   set_time_limit(2m)
   var game = at_top_of_heart()
   far = each(0.76, 1.0)
+  game.handle(:switch_view)
   game.camera = Camera { ..game.camera, distance: far, wanted_distance: far }
   pixel = vec2(20.0, 20.0)
   press = each(Request.click(pixel), Request.tap(pixel))
@@ -283,7 +284,7 @@ test "whatever is asked, the breath never leaps, and each needle makes one bore"
   for _ in 0..600 {
     before = game.breath.at
     if rng.chance(0.3) { game.handle(random_request(edit rng)) }
-    may_rush = game.journey is not none or game.destination is not none
+    may_rush = game.trip is not :staying
     pass(edit game, 0.1)
     expect may_rush or distance(before, game.breath.at) <= 15.001
     landed = game.needles.count(needle => needle.lands_at <= game.seconds)

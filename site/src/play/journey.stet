@@ -10,6 +10,9 @@ import ./steering { route_nearest }
 // The view takes a little less to drift in.
 const seconds_a_journey = 2.0
 
+// A place that's chosen waits until any piercing is done, and then the journey to it begins.
+pub type Trip = staying | chosen(place: Point, chosen_at: F64) | under_way(Journey)
+
 pub type Journey {
   pub readonly end: Point,
   // For each spot on the way but the last, the one that comes next.

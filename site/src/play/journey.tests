@@ -18,7 +18,7 @@ fn press(edit game: Game, pixel: Point, by_finger: Bool) {
 }
 
 fn has_arrived(game: Game) -> Bool {
-  game.journey is none and game.breath.next is none and game.camera.distance == 0.0
+  game.trip is :staying and game.breath.next is none and game.camera.distance == 0.0
 }
 
 fn is_in_hollow_of(game: Game, chamber: u8) -> Bool {
@@ -139,7 +139,7 @@ test "from the very top to the very bottom takes under three seconds, and the vi
     pass(edit game, 1.0 / 60.0, frame_rate: 60.0)
     expect distance(before.to_screen(bottom), game.frame().to_screen(bottom)) < 25.0
     expect 1.0 <= game.frame().scale / before.scale < 1.03
-    expect game.journey is none or status_of(game).hint == :quiet
+    expect game.trip is not :under_way(_) or status_of(game).hint == :quiet
   }
 
   expect has_arrived(game) and distance(game.breath.at, bottom) < 10.0

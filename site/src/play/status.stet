@@ -37,7 +37,7 @@ fn hint_for(game: Game) -> Hint {
   if not game.has_begun { return :welcome }
   if game.camera.is_pulled_back() { return :pulled_back }
   if game.errand is not :drifting { return :needle }
-  if game.journey is not none { return :quiet }
+  if game.trip is :under_way(_) { return :quiet }
 
   dead_end = game.dead_end_at_hand()
   if dead_end is some(end) and wander.is_sealed_beyond(end) { return :pierce }
