@@ -5,10 +5,10 @@ import widgets/toasts
 import widgets/tooltips
 import ./cellar { Cellar }
 import ./controls
+import ./echoes
 import ./keeper
 import ./keeping/hold { Hold }
 import ./keeping/store
-import ./presses
 import ./session
 import ./stage { Stage }
 import ./toolbar { Help, Toolbar }
@@ -30,8 +30,8 @@ view Page() {
     class="dark"
     on.keydown={if not toolbar.take_shortcut(event) { controls.key_down(event) }}
     on.keyup={controls.key_up(event)}
-    on.pointerdown={presses.note_press(event)}
-    on.pointerup={presses.note_lift(event)}
+    on.pointerdown={echoes.note_press(event)}
+    on.pointerup={echoes.note_lift(event)}
   >
     <Stage key={session.opening}/>
     if session.latest.hint == :welcome and not keeper.standing.has_stopped {

@@ -4,10 +4,10 @@ import storage
 import worker
 import widgets/dialog
 import widgets/toasts
+import ./echoes
 import ./keeper
 import ./keeping/shelf { Niche, latest_first, most_wanders }
 import ./keeping/store
-import ./presses
 import ./session
 import ./wheel/wheel { WheelNumber }
 
@@ -94,7 +94,7 @@ pub view Cellar() {
     aria-label="The cellar"
     tabindex="-1"
     on.close={close()}
-    on.pointerdown={presses.note_press(event)}
+    on.pointerdown={echoes.note_press(event)}
   >
     <header>
       <h2>"The cellar"</h2>

@@ -2,8 +2,8 @@
 import browser
 import vectors { vec2 }
 import extra/gestures
+import ./echoes { is_echo, pixel_of }
 import ./play/helm { Aim }
-import ./presses { is_echo, pixel_of }
 import ./rules/grid { Point }
 import ./session
 
@@ -73,7 +73,7 @@ fn touch_down(event: PointerEvent) {
 
 // Any press on the distant window leads in to the close view.
 fn press_cheese(event: PointerEvent) {
-  if session.latest.is_pulled_back { presses.note_change_of_view(event) }
+  if session.latest.is_pulled_back { echoes.note_change_of_view(event) }
   session.ask(if event.touch { :tap(pixel_of(event)) } else { :click(pixel_of(event)) })
 }
 

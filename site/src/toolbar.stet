@@ -5,7 +5,7 @@ import widgets/dialog
 import widgets/shortcuts { Command }
 import ./cellar
 import ./controls
-import ./presses
+import ./echoes
 import ./session
 
 type Choice = pierce | switch_view | closer | further | save_picture | cellar | new_wheel | help
@@ -58,7 +58,7 @@ pub view Toolbar() {
       data-tip="Or scroll, or pinch"
       data-tip-keys="Z"
       on.click={
-        presses.note_change_of_view(event)
+        echoes.note_change_of_view(event)
         choose(:switch_view)
       }
     >

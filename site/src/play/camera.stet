@@ -31,9 +31,6 @@ pub fn Camera.is_pulled_back(self) -> Bool { @wanted_distance > pulled_back_dist
 
 pub fn Camera.is_close(self) -> Bool { max(@distance, @wanted_distance) <= pulled_back_distance }
 
-// After a press on the distant window, this is true for between half a second and a second.
-pub fn Camera.is_rushing_in(self) -> Bool { @distance - @wanted_distance > 0.45 }
-
 // The distance that a zoom asks for. A factor above 1 goes closer.
 pub fn Camera.distance_for_zoom(self, factor: F64) -> F64 {
   if factor > 0.0 {

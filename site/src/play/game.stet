@@ -9,6 +9,7 @@ import ../wheel/wheel { Wheel, WheelNumber }
 import ./breath { Breath }
 import ./camera { Camera, Frame }
 import ./cues { Cues }
+import ./doubles { is_rushing_in }
 import ./errand { Errand }
 import ./helm { Aim, Helm }
 import ./journey { Journey, Trip }
@@ -265,8 +266,6 @@ fn Game.move_breath(edit self, seconds: F64) {
 // The breath isn't steered on a journey, or while the whole window is being looked at.
 fn Game.target(self) -> Point? {
   if @trip is :under_way(_) or not @camera.is_close() { return none }
-
-  // This is most likely the second half of a double tap.
-  if @helm.aim is :finger(_) and @camera.is_rushing_in() { return none }
+  if @helm.aim is :finger(_) and is_rushing_in(@camera) { return none }
   @helm.target(@frame())
 }

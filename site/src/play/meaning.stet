@@ -2,6 +2,7 @@
 import ../rules/grid { Point }
 import ../wheel/shapes { distance }
 import ../wheel/tracery { glass_radius }
+import ./doubles { is_busy_with_press }
 import ./game { Game }
 import ./steering { dead_end_near, dead_end_reach, route_toward }
 
@@ -10,9 +11,6 @@ const wall_side = 45.0
 
 // A press this near a spot was aimed at it.
 const press_reach = 2.0 * dead_end_reach
-
-// Two presses that are closer together than this are a double click.
-const seconds_of_double_click = 1.0
 
 pub type Meaning =
   | nothing
@@ -31,19 +29,11 @@ pub fn meaning_of_key(game: Game) -> Meaning {
 
 // At a dead end, a click anywhere pierces it. A tap doesn't, since that's how a finger steers.
 pub fn meaning_of_press(game: Game, pixel: Point, is_click: Bool) -> Meaning {
-  if is_second_half(game) { return :nothing }
+  if is_busy_with_press(game.trip, game.camera, game.seconds) { return :nothing }
   place = game.frame().to_wheel(pixel)
   if game.camera.is_pulled_back() { return meaning_from_afar(game, place) }
   if is_click and game.dead_end_at_hand() is some(end) { return :pierce(end) }
   meaning_up_close(game, place)
-}
-
-fn is_second_half(game: Game) -> Bool {
-  match game.trip {
-    :staying => game.camera.is_rushing_in()
-    :chosen(_, chosen_at) => game.seconds < chosen_at + seconds_of_double_click
-    :under_way(_) => true
-  }
 }
 
 fn meaning_from_afar(game: Game, place: Point) -> Meaning {

@@ -1,15 +1,10 @@
 // Makes one press of a double click or tap whose first half closed a dialog or changed the view.
-// The second half, its echo, wasn't aimed at whatever has come to lie under it.
+// The second half, its echo, wasn't aimed at whatever has come to lie under it. This is the page's
+// share of the job, and play/doubles.stet sets out all of it.
 import browser
 import vectors { vec2 }
+import ./play/doubles { is_within_echo }
 import ./rules/grid { Point }
-import ./wheel/shapes { distance }
-
-const longest_echo_ms = 500.0
-
-// How many pixels from the first half is still about the same place.
-const mouse_scatter = 16.0
-const finger_scatter = 40.0
 
 // A press whose target has left the page has closed something, so no dialog needs to say so.
 type Deed = changed_view | pressed(target: Node)
@@ -26,9 +21,8 @@ fn target_of(event: PointerEvent) -> Node? { browser.event_of(event.handle)?.tar
 pub fn is_echo(event: PointerEvent) -> Bool {
   first = @latest else return false
   if first.deed is :pressed(target) and target.is_connected { return false }
-  scatter = if event.touch or event.pen { finger_scatter } else { mouse_scatter }
-  event.time_stamp - first.time_stamp < longest_echo_ms
-    and distance(pixel_of(event), first.pixel) <= scatter
+  by_mouse = not event.touch and not event.pen
+  is_within_echo(event.time_stamp - first.time_stamp, pixel_of(event), first.pixel, by_mouse)
 }
 
 fn note(event: PointerEvent, deed: Deed) {
