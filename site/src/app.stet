@@ -15,7 +15,9 @@ import ./toolbar { Help, Toolbar }
 
 // The page only moves to another wheel once the wander is safe, or the person has agreed to lose
 // it.
-claim before session.change_wheel(_) { keeper.save returned true or dialog.confirm returned true }
+claim before session.change_wheel(_) {
+  keeper.save_now returned true or dialog.confirm returned true
+}
 
 // A save is only removed once the person has agreed to that. Otherwise it's only replaced, by a tab
 // that has seen it, and has been allowed to write.

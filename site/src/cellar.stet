@@ -16,7 +16,7 @@ pub var is_open = false
 pub action open() {
   skip if running
 
-  await session.save_afresh()
+  await keeper.save_with_new_picture()
   @is_open = true
 }
 
@@ -82,8 +82,7 @@ pub view Cellar() {
     } else if wheel == session.wheel_number and keeper.standing != :spoiled {
       session.change_wheel(wheel)
     } else {
-      // Other tabs hold back long enough for this one to go first.
-      keeper.save(has_turn: true)
+      keeper.take_freed_place()
     }
 
     @stored = store.niches()

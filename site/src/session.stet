@@ -17,7 +17,6 @@ pub var skips_welcome = false
 pub var latest = Status {}
 var requests: List<Request> = []
 var wants_picture = false
-var wants_save = false
 
 fn first_number() -> WheelNumber {
   if WheelNumber.of(router.query("wheel")?.to_int() else 0) is some(named) { return named }
@@ -44,20 +43,12 @@ pub fn ask_for_picture() { @wants_picture = true }
 
 pub fn take_wish_for_picture() -> Bool { replace(edit @wants_picture, false) }
 
-pub fn take_wish_to_save() -> Bool { replace(edit @wants_save, false) }
-
-// Saves the wander with a fresh picture, which only the frame loop can paint.
-pub fn save_afresh() {
-  @wants_save = true
-  _ = await Window.next_frame()
-}
-
 pub action go_to(wheel: WheelNumber) {
   skip if running
 
-  await save_afresh()
+  await keeper.save_with_new_picture()
   detail = "It isn't being kept, so what hasn't been saved will be lost."
-  if keeper.save()
+  if keeper.save_before_leaving()
       or await dialog.confirm(
         "Leave this wander?",
         detail: detail,

@@ -19,8 +19,6 @@ const longest_frame_ms = 250.0
 // More pixels than this would slow the painting, and look no better.
 const most_pixels = 4_200_000.0
 
-const ms_between_saves = 3000.0
-
 // A browser wipes all its canvases when its graphics restart, including those that the scene keeps.
 var was_wiped = false
 
@@ -49,12 +47,11 @@ fn animate(canvas: HTMLCanvasElement) {
   var game = await open_game(session.wheel_number), scene = Scene(game)
   canvas.on_contextrestored(_ => @was_wiped = true)
   var last_frame = await Window.next_frame()
-  var next_save = last_frame + ms_between_saves
 
   // The first miniature has glass to paint, which would be a stutter if it came later.
   fit(canvas, game.screen)
   scene.paint(pen, game)
-  keeper.note_picture(scene.miniature(game))
+  keeper.note_first_frame(last_frame, scene.miniature(game))
   while opening == session.opening {
     if replace(edit @was_wiped, false) { scene = Scene(game) }
     game.screen = screen_size()
@@ -62,12 +59,7 @@ fn animate(canvas: HTMLCanvasElement) {
     scene.paint(pen, game)
     if session.take_wish_for_picture() { download(scene.portrait(game), game.wheel.number) }
     session.report(status_of(game))
-    keeper.note(game)
-    if (session.take_wish_to_save() or last_frame >= next_save) and keeper.has_news() {
-      keeper.note_picture(scene.miniature(game))
-      keeper.save_in_turn()
-      next_save = last_frame + ms_between_saves
-    }
+    keeper.note_frame(game, last_frame, () => scene.miniature(game))
 
     now = await Window.next_frame()
     seconds = min(now - last_frame, longest_frame_ms) / 1000.0
@@ -76,9 +68,7 @@ fn animate(canvas: HTMLCanvasElement) {
     if keeper.standing.has_stopped { continue }
     errand = game.errand
     for request in requests { game.handle(request) }
-
-    // A call for the needle is saved at once, in case another tab is the next to open the wander.
-    if game.errand != errand { next_save = now }
+    if game.errand != errand { keeper.note_call_for_needle() }
     game.advance(seconds, mold => scene.stain.note_growth(mold))
   }
 }

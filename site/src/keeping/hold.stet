@@ -17,6 +17,10 @@ pub table Standing | has_stopped: Bool | reason: Str {
   thrown_away      | true              | "It has been thrown away in another tab."
 }
 
+// Why a tab may take a place ahead of others that are waiting for one. The tab that freed the place
+// needs no turn, since the others hold back long enough for it to go first.
+pub type Precedence = ordinary | has_turn | freed_the_place
+
 pub type Hold {
   pub readonly wheel: WheelNumber,
   // The save as this tab last read or wrote it.
@@ -68,17 +72,20 @@ pub fn Hold.needs_turn(self, save_count: Int) -> Bool {
 }
 
 // Whether to write now, when the cellar has this many saves, spoiled or not. Every tab that has
-// been turned away sees a freed place at once, so it may only take one in its turn.
-pub fn Hold.try_for_place(edit self, save_count: Int, has_turn: Bool = false) -> Bool {
+// been turned away sees a freed place at once, so it may only take one if it has precedence.
+pub fn Hold.try_for_place(edit self, save_count: Int, precedence: Precedence = :ordinary) -> Bool {
   spec is_free = not old @standing.has_stopped and old @standing != :spoiled
-  spec may_enter = save_count < 24 and (has_turn or old @standing != :no_place)
+  spec may_enter = save_count < 24 and (precedence != :ordinary or old @standing != :no_place)
   claim result == (is_free and (@seen is not none or may_enter))
   claim @seen == old @seen and (result or @standing != :kept)
 
   @has_tried_to_save = true
   if @standing.has_stopped or @standing == :spoiled { return false }
   if @seen is not none { return true }
-  if save_count < most_wanders and (has_turn or @standing != :no_place) { return true }
+  if save_count < most_wanders and (precedence != :ordinary or @standing != :no_place) {
+    return true
+  }
+
   @standing = :no_place
   false
 }
