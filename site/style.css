@@ -10,6 +10,16 @@
   --cream: #fbefd0;
   --dim-cream: #d3c2a0;
   --edge: 1rem;
+
+  /* The distant window's measures follow from `distant_view` in src/play/camera.stet. Unless the
+     screen is tall, it's 3200 units high, so the glass's radius of 1200 and the rind's of 1310 come
+     to these. `distant_middle` leaves 7.8dvh above the glass, and 17.2dvh below. */
+  --glass-radius: 37.5dvh;
+  --rind-radius: 41vh;
+
+  /* The window's light on the floor begins 14vh from the bottom. Just above that, the round has
+     curved in, so a hint can come this near to the middle of the screen. */
+  --hint-clearance: 37vh;
 }
 
 body { margin: 0; background: var(--cave) }
@@ -35,9 +45,8 @@ h1 { margin: 0; font-weight: 400; color: var(--cream) }
 
 .plaque, .hint { position: absolute; border-radius: 14px; background: #100c0ce0 }
 
+/* The next four only have their looks here. The layouts below them say where they go. */
 header.plaque {
-  top: var(--edge);
-  left: var(--edge);
   padding: 0.55rem 0.9rem;
   pointer-events: none;
 
@@ -46,14 +55,156 @@ header.plaque {
 }
 
 .notice {
-  top: 5.25rem;
-  left: var(--edge);
   max-width: min(17rem, 100% - 2 * var(--edge));
   margin: 0;
   padding: 0.55rem 0.9rem;
   border: 1px solid #e9b45580;
   font-size: 0.85rem;
   pointer-events: none;
+}
+
+.toolbar { display: flex; gap: 0.25rem; padding: 0.35rem }
+
+.hint {
+  width: fit-content;
+  max-width: calc(100% - 2 * var(--edge));
+  margin: 0 auto;
+  padding: 0.5rem 1.1rem;
+  font: italic 1.05rem/1.4 var(--serif);
+  text-align: center;
+  pointer-events: none;
+  transition: opacity 0.5s;
+
+  &.silent { opacity: 0; transition: none }
+}
+
+/* Each screen has just one of these four layouts, which keep everything off the distant glass. The
+   hint is `aside` while you're pulled back. */
+
+/* A large screen has room in its corners. */
+@media (width >= 1000px), (width > 640px) and (height >= 960px) {
+  header.plaque { inset: var(--edge) auto auto var(--edge) }
+  .notice { inset: 5.25rem auto auto var(--edge) }
+  .toolbar { inset: var(--edge) var(--edge) auto auto }
+  .hint { inset: auto 0 1.25rem }
+
+  @media (aspect-ratio >= 1/1) {
+    .hint.aside {
+      inset: auto auto 15vh var(--edge);
+      box-sizing: border-box;
+      max-width: min(50vw - var(--hint-clearance) - var(--edge), 15rem);
+      padding-inline: min(1.1rem, 1.4vw);
+    }
+  }
+}
+
+/* A tall, narrow one has room above the window and below it. */
+@media (width <= 640px) and (aspect-ratio <= 5/8), (width <= 640px) and (height >= 960px) {
+  header.plaque { inset: var(--edge) auto auto var(--edge) }
+  .notice { inset: 5.25rem auto auto var(--edge) }
+  .toolbar { inset: auto 0 var(--edge); width: fit-content; margin: auto }
+  .hint { inset: auto 0 5.25rem; font-size: 0.95rem }
+}
+
+/* A small, wide one has a column at each side. */
+@media (width < 1000px) and (aspect-ratio >= 4/3) {
+  header.plaque { inset: 0.5rem auto auto 0.5rem }
+  .notice { inset: auto 0.5rem 0.5rem auto; font-size: 0.8rem }
+  .hint { inset: auto 0 1.25rem }
+  .hint.aside, .notice ~ .hint { inset: auto auto 15dvh 0.5rem; font-size: 0.95rem }
+
+  header.plaque, .notice, .hint.aside, .notice ~ .hint {
+    box-sizing: border-box;
+    max-width: min(50vw - var(--glass-radius) - 1rem, 15rem);
+    padding-inline: min(0.9rem, 1.4vw);
+  }
+
+  .toolbar {
+    inset: 0.5rem 0.5rem auto auto;
+    display: grid;
+    grid-template-columns: 1fr 1fr;
+
+    button { min-width: 100% }
+    .primary { grid-column: 1 / -1 }
+
+    /* From this width up, the cellar's button has its word. */
+    @media (width > 48rem) {
+      grid-template-columns: 1fr 1fr 1fr;
+
+      button:has(.wide-only) { grid-column: 1 / -1 }
+    }
+  }
+}
+
+/* A small, squarish one has a strip along the top, and another along the bottom. */
+@media (width < 1000px) and (height < 960px) and (5/8 < aspect-ratio < 4/3) {
+  main { --rim: max(0.25rem, 2dvh - 0.4rem) }
+
+  header.plaque {
+    inset: var(--rim) var(--rim) auto;
+    display: flex;
+    flex-wrap: wrap;
+    align-items: baseline;
+    column-gap: 0.75rem;
+    width: fit-content;
+    padding-block: 0.2rem;
+
+    h1, p { line-height: 1.2 }
+  }
+
+  .notice { inset: 5.25rem auto auto var(--edge) }
+  .hint { inset: auto 0 calc(var(--rim) + 3.7rem); font-size: 0.95rem }
+  .hint.aside { padding-block: 0.2rem; font-size: 0.9rem; line-height: 1.3 }
+
+  @media (aspect-ratio < 1/1) {
+    .toolbar { inset: auto 0 var(--rim); width: fit-content; margin: auto }
+  }
+
+  /* Here the strip is too low for the hint to go above the buttons, so it goes beside them. */
+  @media (aspect-ratio >= 1/1) {
+    .toolbar { inset: auto var(--rim) var(--rim) auto }
+
+    .hint.aside {
+      inset: auto auto var(--rim) var(--rim);
+      box-sizing: border-box;
+      max-width: 42vw;
+      padding-inline: min(1.1rem, 1.4vw);
+    }
+  }
+}
+
+/* The welcome shows in place of the title and the buttons, and has a layout of its own. */
+.welcome {
+  position: absolute;
+
+  h1 { font-size: clamp(1.6rem, 3vw, 3.4rem); line-height: 1.1 }
+  em { color: #8db8ff; white-space: nowrap }
+  p { font: 1.05rem/1.55 var(--serif); color: var(--dim-cream) }
+  button { min-height: 2.75rem; padding-inline: 1.4rem; font-size: 1rem }
+  .ghost { padding-inline: 1rem }
+
+  /* It fits in the dark to the left of the wheel. */
+  @media (aspect-ratio > 3/2) {
+    inset: 46% auto auto 3vw;
+    width: min(44vw - var(--rind-radius), 24rem);
+    translate: 0 -50%;
+
+    p { margin: 1rem 0 1.5rem }
+  }
+
+  /* With no room at the side, it goes along the bottom. */
+  @media (aspect-ratio <= 3/2) {
+    inset: auto 0 0;
+    padding: 3rem max(1.25rem, 50% - 18rem) 1.5rem;
+    text-align: center;
+    background: linear-gradient(transparent, #06070cd8 3.5rem);
+
+    p { margin: 0.6rem 0 1rem }
+  }
+
+  @media (height <= 480px) {
+    p { margin: 0.5rem 0 0.8rem; font-size: 0.85rem }
+  }
 }
 
 .welcome ~ .notice { inset: var(--edge) var(--edge) auto auto }
@@ -74,37 +225,6 @@ header.plaque {
 }
 
 main:has(.stopped) canvas { opacity: 0.4; cursor: default }
-
-.toolbar { top: var(--edge); right: var(--edge); display: flex; gap: 0.25rem; padding: 0.35rem }
-
-.hint {
-  inset: auto 0 1.25rem;
-  width: fit-content;
-  max-width: calc(100% - 2 * var(--edge));
-  margin: 0 auto;
-  padding: 0.5rem 1.1rem;
-  font: italic 1.05rem/1.4 var(--serif);
-  text-align: center;
-  pointer-events: none;
-  transition: opacity 0.5s;
-
-  &.silent { opacity: 0; transition: none }
-}
-
-/* The welcome fits in the dark to the left of the wheel, which is 82vh across. */
-.welcome {
-  position: absolute;
-  top: 46%;
-  left: 3vw;
-  width: min(44vw - 41vh, 24rem);
-  translate: 0 -50%;
-
-  h1 { font-size: clamp(1.6rem, 3vw, 3.4rem); line-height: 1.1 }
-  em { color: #8db8ff; white-space: nowrap }
-  p { margin: 1rem 0 1.5rem; font: 1.05rem/1.55 var(--serif); color: var(--dim-cream) }
-  button { min-height: 2.75rem; padding-inline: 1.4rem; font-size: 1rem }
-  .ghost { padding-inline: 1rem }
-}
 
 /* The cellar is a wall of the cave, with a lit arch for each wander. */
 dialog.cellar {
@@ -195,98 +315,4 @@ dialog.cellar {
 
   .plain:hover .arch { border-color: #8a6a42 }
   .here .arch { border-color: #7a5a34; box-shadow: 0 0 22px #ffb05040 }
-}
-
-/* With no room at the side, it goes along the bottom. */
-@media (max-aspect-ratio: 3/2) {
-  .welcome {
-    inset: auto 0 0;
-    width: auto;
-    padding: 3rem max(1.25rem, 50% - 18rem) 1.5rem;
-    translate: none;
-    text-align: center;
-    background: linear-gradient(transparent, #06070cd8 3.5rem);
-
-    p { margin: 0.6rem 0 1rem }
-  }
-}
-
-@media (max-height: 480px) {
-  .welcome p { margin: 0.5rem 0 0.8rem; font-size: 0.85rem }
-}
-
-@media (max-width: 640px) and (aspect-ratio < 4/3) {
-  .toolbar { inset: auto 0 var(--edge); width: fit-content; margin: auto }
-  .hint { bottom: 5.25rem; font-size: 0.95rem }
-}
-
-/* From far off, the hint keeps to the corner that's left of the window and above its light. */
-@media (min-aspect-ratio: 1/1) {
-  .hint.aside {
-    inset: auto auto 15vh var(--edge);
-    box-sizing: border-box;
-    max-width: min(50vw - 37vh - var(--edge), 15rem);
-    padding-inline: min(1.1rem, 1.4vw);
-  }
-}
-
-/* On a smaller screen, the corners aren't enough to keep all of this off the distant window. Unless
-   the screen is tall, the glass is 75dvh across, with 7.8dvh above it and 17.2dvh below. */
-@media (width < 1000px) and (height < 960px) and (aspect-ratio > 5/8) {
-  /* A wide one has a column at each side. */
-  @media (aspect-ratio >= 4/3) {
-    header.plaque, .notice, .hint.aside, .notice ~ .hint {
-      box-sizing: border-box;
-      max-width: min(50vw - 37.5dvh - 1rem, 15rem);
-      padding-inline: min(0.9rem, 1.4vw);
-    }
-
-    header.plaque { top: 0.5rem; left: 0.5rem }
-    .hint.aside, .notice ~ .hint { inset: auto auto 15dvh 0.5rem; font-size: 0.95rem }
-    .notice { inset: auto 0.5rem 0.5rem auto; font-size: 0.8rem }
-
-    .toolbar {
-      top: 0.5rem;
-      right: 0.5rem;
-      display: grid;
-      grid-template-columns: 1fr 1fr;
-
-      button { min-width: 100% }
-      .primary { grid-column: 1 / -1 }
-
-      /* From this width up, the cellar's button has its word. */
-      @media (width > 48rem) {
-        grid-template-columns: 1fr 1fr 1fr;
-
-        button:has(.wide-only) { grid-column: 1 / -1 }
-      }
-    }
-  }
-
-  /* A squarer one has a strip along the top, and another along the bottom. */
-  @media (aspect-ratio < 4/3) {
-    main { --rim: max(0.25rem, 2dvh - 0.4rem) }
-
-    header.plaque {
-      inset: var(--rim) var(--rim) auto;
-      display: flex;
-      flex-wrap: wrap;
-      align-items: baseline;
-      column-gap: 0.75rem;
-      width: fit-content;
-      padding-block: 0.2rem;
-
-      h1, p { line-height: 1.2 }
-    }
-
-    .toolbar { inset: auto 0 var(--rim); width: fit-content; margin: auto }
-    .hint { bottom: calc(var(--rim) + 3.7rem); font-size: 0.95rem }
-    .hint.aside { padding-block: 0.2rem; font-size: 0.9rem; line-height: 1.3 }
-  }
-
-  /* If that's too low for the hint to go above the buttons, it goes beside them. */
-  @media (1/1 <= aspect-ratio < 4/3) {
-    .toolbar { inset: auto var(--rim) var(--rim) auto }
-    .hint.aside { inset: auto auto var(--rim) var(--rim); max-width: 42vw }
-  }
 }

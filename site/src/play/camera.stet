@@ -24,6 +24,15 @@ const usual_slack = 70.0
 const seconds_to_pull_back = 1.8
 const pulled_back_distance = 0.75
 
+// The close view shows as much of the wheel as a square of this side would.
+const close_view_side = 700.0
+
+// From far off, the screen shows at least this much, round this point. The wheel sits a little
+// high, to leave room for its light on the floor. site/style.css keeps the words and the buttons
+// off the window by measures that follow from these two, so change those with them.
+const distant_view: Point = vec2(2740.0, 3200.0)
+const distant_middle: Point = vec2(0.0, 150.0)
+
 // A distance runs from 0, which is close, to 1, where the whole round shows.
 pub data Camera { focus: Point = vec2(0.0, 0.0), distance: F64 = 1.0, wanted_distance: F64 = 1.0 }
 
@@ -50,13 +59,13 @@ pub fn Camera.follow(edit self, place: Point, seconds: F64, slack: F64 = usual_s
 }
 
 pub fn Camera.frame(self, size: Point) -> Frame {
-  near = (size.x * size.y).sqrt() / 700.0
-  far = min(size.x / 2740.0, size.y / 3200.0)
+  near = (size.x * size.y).sqrt() / close_view_side
+  far = min(size.x / distant_view.x, size.y / distant_view.y)
   share = ease(0.0, 1.0, @distance)
   scale = near * (far / near).pow(share)
 
-  // The wheel sits a little high, to leave room for its light on the floor. The middle moves in
-  // step with the width of the view, which keeps the breath on the screen all the way out.
+  // The middle moves in step with the width of the view, which keeps the breath on the screen all
+  // the way out.
   widening = (near / scale - 1.0) / (near / far - 1.0)
-  Frame { middle: @focus.mix(vec2(0.0, 150.0), widening), scale, size }
+  Frame { middle: @focus.mix(distant_middle, widening), scale, size }
 }
