@@ -1,5 +1,5 @@
 // A call for the needle, from the breath's setting off for a dead end until the needle lands.
-import ../rules/cheese { Cheese }
+import ../rules/cheese { Cheese, has_only_aged }
 import ./breath { Breath }
 import ./needle { Needle }
 import ./steering { route_to }
@@ -20,6 +20,8 @@ pub fn Errand.carry_out(
   seconds: F64,
   now: F64,
 ) -> Needle? {
+  claim has_only_aged(old cheese, cheese)
+
   match self {
     :drifting => {}
     :going_to_pierce(end) => {
